@@ -1,0 +1,73 @@
+// The sand, and how it slides. No other module can change a dune's sand.
+import ./grid { Direction, Plot, plot_count }
+
+// A slope is steep if it drops at least this far from one plot to the next.
+pub const steep_drop = 2
+
+pub type Length = Int where 1 <= it < grid.columns
+
+pub data Slide { from: Plot, to: Plot, length: Length, amount: Size }
+
+pub type NoSlide = no_sand | off_the_edge | too_gentle
+
+pub type Dune { pub readonly floor: [u8; plot_count], pub readonly sand: [Size; plot_count] }
+
+pub fn Dune.new(floor: [u8; plot_count], sand: [Size; plot_count]) -> Dune { Dune { floor, sand } }
+
+pub spec fn Dune.total_sand(self) -> Int { @sand.sum() }
+
+pub fn Dune.height(self, plot: Plot) -> Int { Int(@floor[plot]) + @sand[plot] }
+pub fn Dune.is_bare(self, plot: Plot) -> Bool { @sand[plot] == 0 }
+
+pub fn Dune.is_steep(self, top: Plot, bottom: Plot) -> Bool {
+  @height(top) - @height(bottom) >= steep_drop
+}
+
+// Works out what a kick would do. The sand runs straight on until the ground rises or the village
+// ends, and pours until the two ends are level or the floor is bare.
+pub fn Dune.preview(self, from: Plot, direction: Direction) -> Slide {
+  // Every steep slope with sand on it slides, and nothing else does.
+  claim succeeds
+    == (@sand[from] > 0
+      and grid.neighbor(from, direction) is some(next)
+      and @height(from) - @height(next) >= 2)
+  claim if succeeds {
+    result.from == from and result.length == grid.distance(from, result.to)
+  }
+
+  claim if succeeds { 1 <= result.amount <= @sand[from] }
+
+  // The heap never ends up higher than the place that it fell from.
+  claim if succeeds {
+    @height(result.to) + result.amount <= @height(from) - result.amount
+  }
+
+  if @is_bare(from) { fail NoSlide.no_sand }
+  var to = grid.neighbor(from, direction) else fail NoSlide.off_the_edge
+  if not @is_steep(from, to) { fail NoSlide.too_gentle }
+
+  while grid.neighbor(to, direction) is some(next) and @height(next) <= @height(to) { to = next }
+
+  amount = min(@sand[from], (@height(from) - @height(to)) / 2)
+  Slide { from, to, length: grid.distance(from, to), amount }
+}
+
+pub fn Dune.kick(edit self, from: Plot, direction: Direction) -> Slide {
+  claim @total_sand() == (old self).total_sand()
+  claim @floor == old @floor
+  claim if fails { self == old self }
+
+  // The sand goes just where the preview said, and no other sand moves.
+  claim if succeeds { result == (old self).preview(from, direction) }
+  claim if succeeds {
+    every plot in 0..plot_count {
+      @sand[plot] - (old @sand)[plot]
+        == if plot == from { -result.amount } else if plot == result.to { result.amount } else { 0 }
+    }
+  }
+
+  slide = @preview(from, direction)
+  @sand[from] -= slide.amount
+  @sand[slide.to] += slide.amount
+  slide
+}

@@ -1,0 +1,61 @@
+// Makes a dune whose first row has these floors and depths, beside three rows of high bare rock.
+fn strip(floors: [u8; 6], depths: [Size; 6]) -> Dune {
+  var floor: [u8; plot_count] = [99; plot_count], sand: [Size; plot_count] = [0; plot_count]
+  for plot in 0..6 {
+    floor[plot] = floors[plot]
+    sand[plot] = depths[plot]
+  }
+
+  Dune(floor, sand)
+}
+
+test "sand runs over level ground, and stops where the ground rises" {
+  var dune = strip([8, 6, 5, 3, 6, 0], [2, 1, 2, 1, 1, 0])
+  expect dune.kick(0, :east) == Slide { from: 0, to: 3, length: 3, amount: 2 }
+  expect dune.sand[..6] == [0, 1, 2, 3, 1, 0]
+}
+
+test "sand pours only until the two ends are level" {
+  var dune = strip([0, 0, 0, 0, 0, 0], [9, 2, 3, 0, 0, 0])
+  expect dune.kick(0, :east) == Slide { from: 0, to: 1, length: 1, amount: 3 }
+  expect dune.sand[..2] == [6, 5]
+}
+
+test "sand stops at the edge of the village" {
+  dune = strip([0, 0, 0, 0, 0, 0], [0, 0, 0, 0, 0, 2])
+  expect dune.preview(5, :west) == Slide { from: 5, to: 0, length: 5, amount: 1 }
+}
+
+test "only a steep slope with sand on it slides" {
+  dune = strip([9, 0, 0, 0, 0, 0], [0, 3, 2, 0, 0, 0])
+  expect dune.preview(0, :east) fails :no_sand
+  expect dune.preview(1, :east) fails :too_gentle
+  expect dune.preview(1, :west) fails :too_gentle
+  expect dune.preview(1, :north) fails :off_the_edge
+}
+
+type Level = u8 where it <= 6
+
+// This model works along one row, a grain at a time.
+test "a kick agrees with pouring grain by grain" (floors: [Level; 6], depths: [Level; 6]) {
+  var sand: [Size; 6] = [0; 6], floor: [u8; 6] = [0; 6]
+  for i in 0..6 {
+    sand[i] = depths[i]
+    floor[i] = floors[i]
+  }
+
+  var dune = strip(floor, sand)
+  from = each(0..5)
+  _ = dune.kick(from, :east) catch _ {}
+
+  if floor[from] + sand[from] >= floor[from + 1] + sand[from + 1] + 2 {
+    var to = from + 1
+    while to < 5 and floor[to + 1] + sand[to + 1] <= floor[to] + sand[to] { to += 1 }
+    while sand[from] > 0 and floor[from] + sand[from] - 1 >= floor[to] + sand[to] + 1 {
+      sand[from] -= 1
+      sand[to] += 1
+    }
+  }
+
+  expect dune.sand[..6] == sand[..]
+}

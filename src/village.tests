@@ -1,0 +1,29 @@
+fn village_of(seed: Int) -> Village {
+  var rng = random.new(seed)
+  lay_out(edit rng)
+}
+
+test "every place is in the village once" (seed: Int) {
+  village = village_of(seed)
+  for place in Place.all { expect village.places.count(other => other == place) == 1 }
+  expect village.places[village.gate] == :gate
+}
+
+test "the big house covers your home and three neighbors" (seed: Int) {
+  village = village_of(seed)
+  for plot, place in village.places {
+    expect village.is_in_big_house(plot) == (place is :home | :aunt | :widow | :weavers)
+  }
+}
+
+test "things hide apart, with the shovel at home and the teacups next door" (seed: Int) {
+  village = village_of(seed)
+  expect Set.of(village.hiding_places).size == thing_count
+  expect village.places[village.hiding_place(:shovel)] == :home
+  expect village.places[village.hiding_place(:teacups)] is :aunt | :widow | :weavers
+}
+
+test "every plot starts buried" (seed: Int) {
+  var rng = random.new(seed)
+  expect bury(edit rng).sand.all(depth => depth > 0)
+}

@@ -2,10 +2,13 @@
 import arrays
 import ./dune { Dune }
 import ./game { Game }
-import ./grid { Plot, plot_count }
+import ./grid { Plot, Spot, plot_count }
 import ./village { Place, Village }
 
 pub fn plot(name: Str) -> Plot { grid.plot_named(name) else panic("a plot's name") }
+
+pub fn on(name: Str) -> Spot { Spot { plot: plot(name) } }
+pub fn under(name: Str) -> Spot { Spot { plot: plot(name), is_below: true } }
 
 // Every row falls by 3 a plot under 1 of sand, so a kick to the east bares its plot and slides to
 // column F. That makes A sound the cistern's note, B the bell's, and so on to the teacups' at E.
@@ -15,7 +18,8 @@ pub fn staircase() -> Game {
     big_house: plot("B1"),
     start: plot("A1"),
     gate: plot("F1"),
-    hiding_places: [plot("E1"), plot("D1"), plot("C1"), plot("B1"), plot("B2")],
+    tunnel: [plot("A2"), plot("A3"), plot("B3"), plot("B2"), plot("C2")],
+    hiding_places: [on("E1"), on("D1"), under("B2"), on("B1"), under("A3")],
   }
 
   floor: [u8; plot_count] =

@@ -1,7 +1,7 @@
 // The rules of play. `Game.play` is the only way to change a game.
 import ./boom { Thing, thing_count }
 import ./dune { Dune, Slide }
-import ./grid { Direction, Plot }
+import ./grid { Direction, Spot }
 import ./village { Village }
 
 // Water is counted in sips.
@@ -11,9 +11,19 @@ pub const step_cost = 1
 pub const climb_cost = 2
 pub const kick_cost = 2
 
-pub type Move = walk(Direction) | kick(Direction) | leave
+pub type Way = along(Direction) | down | up
+pub type Move = walk(Way) | kick(Direction) | leave
 
-pub type Refusal = no_slide(dune.NoSlide) | open_desert | not_at_gate | already_left | too_thirsty
+pub type Refusal =
+  | no_slide(dune.NoSlide)
+  | open_desert
+  | wall
+  | no_stairs
+  | stairs_buried
+  | underground
+  | not_at_gate
+  | already_left
+  | too_thirsty
 
 // A thing is wedged until its note has sounded, and only then can it be found.
 pub type Progress = wedged | heard | found
@@ -21,19 +31,23 @@ pub type Progress = wedged | heard | found
 pub type Game {
   pub readonly village: Village,
   pub readonly dune: Dune,
-  pub readonly at: Plot,
+  pub readonly at: Spot,
   pub readonly water: Size = starting_water,
   pub readonly things: [Progress; thing_count] = [:wedged; thing_count],
   pub readonly has_left: Bool = false,
 }
 
-pub fn Game.new(village: Village, dune: Dune) -> Game { Game { village, dune, at: village.start } }
+pub fn Game.new(village: Village, dune: Dune) -> Game {
+  Game { village, dune, at: Spot { plot: village.start } }
+}
 
 pub fn Game.progress(self, thing: Thing) -> Progress { @things[Int(thing)] }
 
 pub fn Game.is_within_reach(self, thing: Thing) -> Bool {
-  @village.hiding_place(thing) == @at and @dune.is_bare(@at)
+  @village.hiding_place(thing) == @at and (@at.is_below or @dune.is_bare(@at.plot))
 }
+
+pub fn Game.is_at_gate(self) -> Bool { @at == Spot { plot: @village.gate } }
 
 pub fn Game.has_every_keepsake(self) -> Bool {
   Thing.all.all(thing => not thing.is_keepsake or @progress(thing) == :found)
@@ -48,12 +62,28 @@ pub fn Game.answer_to(self, slide: Slide) -> Thing? {
   )
 }
 
-pub data Step { to: Plot, cost: Size }
+pub data Step { to: Spot, cost: Size = step_cost }
 
-// Works out a step from any plot, so that a route can be planned without walking it.
-pub fn Game.step(self, from: Plot, direction: Direction) -> Step {
-  to = grid.neighbor(from, direction) else fail Refusal.open_desert
-  Step { to, cost: if @dune.is_steep(to, from) { climb_cost } else { step_cost } }
+// Works out a step from any spot, so that a route can be planned without walking it.
+pub fn Game.step(self, from: Spot, way: Way) -> Step {
+  match way {
+    :along(direction) if from.is_below => {
+      plot = grid.neighbor(from.plot, direction) else fail Refusal.wall
+      if not @village.tunnel_joins(from.plot, plot) { fail Refusal.wall }
+      Step { to: Spot { plot, is_below: true } }
+    }
+    :along(direction) => {
+      plot = grid.neighbor(from.plot, direction) else fail Refusal.open_desert
+      cost = if @dune.is_steep(plot, from.plot) { climb_cost } else { step_cost }
+      Step { to: Spot { plot }, cost }
+    }
+    :down | :up => {
+      is_below = way == :down
+      if is_below == from.is_below or not @village.has_stairs(from.plot) { fail Refusal.no_stairs }
+      if not @dune.is_bare(from.plot) { fail Refusal.stairs_buried }
+      Step { to: Spot { plot: from.plot, is_below } }
+    }
+  }
 }
 
 // Makes one move, and returns the slide if it was a kick.
@@ -62,14 +92,14 @@ pub fn Game.play(edit self, move: Move) -> Slide? {
 
   var slide: Slide? = none
   match move {
-    :walk(direction) => {
-      step = @step(@at, direction)
+    :walk(way) => {
+      step = @step(@at, way)
       @drink(step.cost)
       @at = step.to
     }
     :kick(direction) => slide = @kick(direction)
     :leave => {
-      if @at != @village.gate { fail Refusal.not_at_gate }
+      if not @is_at_gate() { fail Refusal.not_at_gate }
       @has_left = true
     }
   }
@@ -84,8 +114,9 @@ fn Game.drink(edit self, sips: Size) {
 }
 
 fn Game.kick(edit self, direction: Direction) -> Slide {
+  if @at.is_below { fail Refusal.underground }
   var after = @dune
-  slide = after.kick(@at, direction) catch reason { fail Refusal.no_slide(reason) }
+  slide = after.kick(@at.plot, direction) catch reason { fail Refusal.no_slide(reason) }
   @drink(kick_cost)
   @dune = after
   if @answer_to(slide) is some(thing) { @things[Int(thing)] = :heard }

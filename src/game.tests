@@ -1,5 +1,5 @@
 import random
-import ./fixtures { plot, staircase }
+import ./fixtures { on, staircase, under }
 
 fn after(moves: [Move]) -> Game {
   var game = staircase()
@@ -12,10 +12,12 @@ fn Game.attempt(self, move: Move) {
   _ = trial.play(move)
 }
 
-const east = Move.walk(:east)
-const west = Move.walk(:west)
-const south = Move.walk(:south)
-const north = Move.walk(:north)
+const east = Move.walk(:along(:east))
+const west = Move.walk(:along(:west))
+const south = Move.walk(:along(:south))
+const north = Move.walk(:along(:north))
+const down = Move.walk(:down)
+const up = Move.walk(:up)
 const kick = Move.kick(:east)
 
 test "a step costs a sip, and a steep climb or a kick costs two" {
@@ -38,15 +40,39 @@ test "a thing that has been heard stays out of reach under sand" {
 }
 
 test "the cistern has to be heard, and gives its water once" {
-  expect after([south, east, kick]).progress(:cistern) == :wedged
-  expect after([kick, south, east, kick]).water == starting_water - 6 + cistern_water
-  expect after([kick, south, east, kick, north, south]).water == starting_water - 8 + cistern_water
+  var deaf = Game { ..after([south, kick, down]), things: [:wedged; thing_count] }
+  _ = deaf.play(south)
+  expect deaf.progress(:cistern) == :wedged and deaf.water == starting_water - 5
+
+  expect after([south, kick, down, south]).water == starting_water - 5 + cistern_water
+  expect after([south, kick, down, south, north, south]).water == starting_water - 7 + cistern_water
+}
+
+test "the shovel is only found from its cellar, once it has been heard" {
+  expect after([south, kick, down, south, east, north]).progress(:shovel) == :wedged
+  expect after([south, east, east, kick, west, kick]).progress(:shovel) == :heard
+  expect after([south, east, east, kick, down, west]).progress(:shovel) == :found
+}
+
+test "stairs lead to the tunnel once they're bare, and the tunnel has walls" {
+  expect after([south, kick, down, south, east, north, east]).at == under("C2")
+  expect after([south, kick, down, up]).at == on("A2")
+  expect after([kick]).attempt(down) fails :no_stairs
+  expect after([south, kick]).attempt(up) fails :no_stairs
+  expect after([south]).attempt(down) fails :stairs_buried
+  expect after([south, kick, down, south, east, north, east]).attempt(up) fails :stairs_buried
+  expect after([south, kick, down]).attempt(each(east, west, north)) fails :wall
+  expect after([south, kick, down]).attempt(kick) fails :underground
 }
 
 test "walking out with all four keepsakes wins" {
-  expect after([east, kick, east, kick, east, kick, east, kick, east, :leave]).is_won()
-  expect not after([east, kick, east, kick, east, kick, east, kick, east]).is_won()
-  expect not after([east, east, kick, east, kick, east, kick, east, :leave]).is_won()
+  fetch_shovel = [south, kick, down, south, east, north, east, west, south, west, north, up]
+  both_yards: List<Move> = [south, east, east, kick, west, west, north]
+  top_row: List<Move> = [east, kick, east, east, kick, east, kick, east]
+  everything = both_yards + fetch_shovel[..] + [north] + top_row
+  expect after(everything + [Move.leave]).is_won()
+  expect not after(everything).is_won()
+  expect not after(top_row + [Move.leave]).is_won()
 }
 
 test "moves that make no sense are refused" {
@@ -59,7 +85,7 @@ test "moves that make no sense are refused" {
 test "without water you can still leave, but not walk or kick" {
   expect Game { ..staircase(), water: 1 }.attempt(kick) fails :too_thirsty
   expect Game { ..staircase(), water: 0 }.attempt(east) fails :too_thirsty
-  Game { ..staircase(), water: 0, at: plot("F1") }.attempt(:leave)
+  Game { ..staircase(), water: 0, at: on("F1") }.attempt(:leave)
 }
 
 test "no run of moves loses sand or a find, and a refused move is free" (seed: Int) {
@@ -70,7 +96,15 @@ test "no run of moves loses sand or a find, and a refused move is free" (seed: I
   for _ in 0..100 {
     before = game
     direction = Direction.all[rng.below(4)]
-    move: Move = if rng.chance(0.6) { :kick(direction) } else { :walk(direction) }
+    moves: [Move; 6] = [
+      :kick(direction),
+      :kick(direction),
+      :walk(:along(direction)),
+      kick,
+      down,
+      up,
+    ]
+    move = moves[rng.below(6)]
     _ = game.play(move) catch _ { expect game == before }
 
     expect game.dune.sand.sum() == sand

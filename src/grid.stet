@@ -6,6 +6,9 @@ pub const plot_count = columns * rows
 
 pub type Plot = Int where 0 <= it < plot_count
 
+// Somewhere to stand: on a plot, or in the cellar below it.
+pub data Spot { plot: Plot, is_below: Bool = false }
+
 pub table Direction | east_by: Int | south_by: Int | arrow: Str {
   west              | -1           | 0             | "←"
   north             | 0            | -1            | "↑"

@@ -3,7 +3,7 @@ import arrays
 import random
 import ./boom { Thing, thing_count }
 import ./dune { Dune }
-import ./grid { Plot, plot_count }
+import ./grid { Direction, Plot, Spot, plot_count }
 
 pub type Place =
   | home
@@ -31,18 +31,35 @@ pub type Place =
   | market
   | graves
 
-// The four real houses that the child drew as one.
-const big_house_places: [Place; 4] = [:home, :aunt, :widow, :weavers]
+// The cellars, in the order that the old water tunnel joins them. Only its ends have stairs.
+pub table Cellar | has_stairs: Bool {
+  well_stairs    | true
+  cistern        | false
+  vault          | false
+  home           | false
+  fig_stairs     | true
+}
+
+pub const cellar_count = 5
 
 pub data Village {
   places: [Place; plot_count],
   big_house: Plot,  // The north-west plot of its four.
   start: Plot,
   gate: Plot,
-  hiding_places: [Plot; thing_count],
+  tunnel: [Plot; cellar_count],
+  hiding_places: [Spot; thing_count],
 }
 
-pub fn Village.hiding_place(self, thing: Thing) -> Plot { @hiding_places[Int(thing)] }
+pub fn Village.hiding_place(self, thing: Thing) -> Spot { @hiding_places[Int(thing)] }
+
+pub fn Village.cellar_under(self, plot: Plot) -> Cellar? { Cellar.all[try @tunnel.find(plot)] }
+
+pub fn Village.has_stairs(self, plot: Plot) -> Bool { @cellar_under(plot)?.has_stairs else false }
+
+pub fn Village.tunnel_joins(self, from: Plot, to: Plot) -> Bool {
+  @tunnel.find(from) is some(a) and @tunnel.find(to) is some(b) and (a - b).abs() == 1
+}
 
 pub fn Village.is_in_big_house(self, plot: Plot) -> Bool { block_at(@big_house).has(plot) }
 
@@ -60,30 +77,60 @@ pub fn lay_out(edit rng: random.Rng) -> Village {
   gate = plot_in(edit rng, grid.columns - 1)
   house_column = rng.between(1, grid.columns - 3)
   big_house = plot_in(edit rng, house_column, last_row: grid.rows - 2)
-  var houses = block_at(big_house)
-  rng.shuffle(edit houses)
+  tunnel = dig_tunnel(edit rng, block_at(big_house))
+  [well_yard, cistern, _, home, fig_yard] = tunnel
 
   var fixed = Map<Plot, Place>()
   fixed[gate] = :gate
-  for i, plot in houses { fixed[plot] = big_house_places[i] }
+  fixed[well_yard] = :well_yard
+  fixed[fig_yard] = :fig_yard
+  fixed[home] = :home
+  var next_door = block_at(big_house).filter(plot => plot != home)
+  rng.shuffle(edit next_door)
+  for i, place in [Place.aunt, Place.widow, Place.weavers] { fixed[next_door[i]] = place }
 
   // Nothing hides on the crest, where one kick would find it, or at the foot, where sand collects.
   var open = List<Plot>()
   for plot in 0..plot_count {
-    if 0 < grid.column_of(plot) < grid.columns - 1 and not fixed.has(plot) { open.push(plot) }
+    is_midway = 0 < grid.column_of(plot) < grid.columns - 1
+    if is_midway and plot != cistern and not fixed.has(plot) { open.push(plot) }
   }
 
   rng.shuffle(edit open)
 
-  hiding_places: [Plot; thing_count] = arrays.filled_by(i => match Thing.all[i] {
-    :shovel => houses[0]
-    :teacups => houses[1]
-    :collar => open[0]
-    :bell => open[1]
-    :cistern => open[2]
+  hiding_places: [Spot; thing_count] = arrays.filled_by(i => match Thing.all[i] {
+    :teacups => Spot { plot: if next_door[0] == cistern { next_door[1] } else { next_door[0] } }
+    :collar => Spot { plot: open[0] }
+    :bell => Spot { plot: open[1] }
+    :shovel => Spot { plot: home, is_below: true }
+    :cistern => Spot { plot: cistern, is_below: true }
   })
 
-  Village { places: fill_places(edit rng, fixed), big_house, start, gate, hiding_places }
+  Village { places: fill_places(edit rng, fixed), big_house, start, gate, tunnel, hiding_places }
+}
+
+// Tries random paths until one passes under the big house, with both its yards outside it.
+fn dig_tunnel(edit rng: random.Rng, big_house: [Plot; 4]) -> [Plot; cellar_count] {
+  loop {
+    tunnel = wander(edit rng) else continue
+    [well_yard, _, _, home, fig_yard] = tunnel
+    has_room = [well_yard, fig_yard].all(
+      yard => not big_house.has(yard) and grid.column_of(yard) < grid.columns - 1
+    )
+    if has_room and big_house.has(home) { return tunnel }
+  }
+}
+
+// Returns none if the path leaves the village or crosses itself.
+fn wander(edit rng: random.Rng) -> [Plot; cellar_count]? {
+  var path: [Plot; cellar_count] = [rng.below(plot_count); cellar_count]
+  for i in 1..cellar_count {
+    next = try grid.neighbor(path[i - 1], Direction.all[rng.below(4)])
+    if path[..i].has(next) { return none }
+    path[i] = next
+  }
+
+  path
 }
 
 // Deals the remaining places to the remaining plots.

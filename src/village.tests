@@ -18,9 +18,24 @@ test "the big house covers your home and three neighbors" (seed: Int) {
 
 test "things hide apart, with the shovel at home and the teacups next door" (seed: Int) {
   village = village_of(seed)
-  expect Set.of(village.hiding_places).size == thing_count
-  expect village.places[village.hiding_place(:shovel)] == :home
-  expect village.places[village.hiding_place(:teacups)] is :aunt | :widow | :weavers
+  expect Set.of(village.hiding_places.map(spot => spot.plot)).size == thing_count
+  expect village.places[village.hiding_place(:shovel).plot] == :home
+  expect village.places[village.hiding_place(:teacups).plot] is :aunt | :widow | :weavers
+}
+
+test "the tunnel runs from yard to yard, past the cistern and under your home" (seed: Int) {
+  village = village_of(seed)
+  expect Set.of(village.tunnel).size == Cellar.all.size
+  for i in 1..cellar_count {
+    expect grid.distance(village.tunnel[i - 1], village.tunnel[i]) == 1
+  }
+
+  for plot, place in village.places {
+    expect village.has_stairs(plot) == (place is :well_yard | :fig_yard)
+  }
+
+  expect village.cellar_under(village.hiding_place(:cistern).plot) == :cistern
+  expect village.cellar_under(village.hiding_place(:shovel).plot) == :home
 }
 
 test "every plot starts buried" (seed: Int) {

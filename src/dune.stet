@@ -6,16 +6,25 @@ pub const steep_drop = 2
 
 pub type Length = Int where 1 <= it < grid.columns
 
-pub data Slide { from: Plot, to: Plot, length: Length, amount: Size }
+pub data Slide { from: Plot, to: Plot, length: Length, amount: Size, falls_through: Bool = false }
 
 pub type NoSlide = no_sand | off_the_edge | too_gentle
 
-pub type Dune { pub readonly floor: [u8; plot_count], pub readonly sand: [Size; plot_count] }
+pub type Dune {
+  pub readonly floor: [u8; plot_count],
+  pub readonly sand: [Size; plot_count],
+  // The first slide to land here breaks a cellar's roof, and its sand falls in and plugs the hole.
+  pub readonly cracked_roof: Plot,
+  pub readonly fallen_sand: Size = 0,
+}
 
-pub fn Dune.new(floor: [u8; plot_count], sand: [Size; plot_count]) -> Dune { Dune { floor, sand } }
+pub fn Dune.new(floor: [u8; plot_count], sand: [Size; plot_count], cracked_roof: Plot) -> Dune {
+  Dune { floor, sand, cracked_roof }
+}
 
-pub spec fn Dune.total_sand(self) -> Int { @sand.sum() }
+pub spec fn Dune.total_sand(self) -> Int { @sand.sum() + @fallen_sand }
 
+pub fn Dune.has_caved_in(self) -> Bool { @fallen_sand > 0 }
 pub fn Dune.height(self, plot: Plot) -> Int { Int(@floor[plot]) + @sand[plot] }
 pub fn Dune.is_bare(self, plot: Plot) -> Bool { @sand[plot] == 0 }
 
@@ -49,7 +58,8 @@ pub fn Dune.preview(self, from: Plot, direction: Direction) -> Slide {
   while grid.neighbor(to, direction) is some(next) and @height(next) <= @height(to) { to = next }
 
   amount = min(@sand[from], (@height(from) - @height(to)) / 2)
-  Slide { from, to, length: grid.distance(from, to), amount }
+  falls_through = to == @cracked_roof and not @has_caved_in()
+  Slide { from, to, length: grid.distance(from, to), amount, falls_through }
 }
 
 pub fn Dune.kick(edit self, from: Plot, direction: Direction) -> Slide {
@@ -59,15 +69,20 @@ pub fn Dune.kick(edit self, from: Plot, direction: Direction) -> Slide {
 
   // The sand goes just where the preview said, and no other sand moves.
   claim if succeeds { result == (old self).preview(from, direction) }
+  claim if succeeds { @sand[from] == (old @sand)[from] - result.amount }
+  claim if succeeds {
+    (@sand[result.to] - (old @sand)[result.to], @fallen_sand - old @fallen_sand)
+      == if result.falls_through { (0, result.amount) } else { (result.amount, 0) }
+  }
+
   claim if succeeds {
     every plot in 0..plot_count {
-      @sand[plot] - (old @sand)[plot]
-        == if plot == from { -result.amount } else if plot == result.to { result.amount } else { 0 }
+      if plot != from and plot != result.to { @sand[plot] == (old @sand)[plot] }
     }
   }
 
   slide = @preview(from, direction)
   @sand[from] -= slide.amount
-  @sand[slide.to] += slide.amount
+  if slide.falls_through { @fallen_sand += slide.amount } else { @sand[slide.to] += slide.amount }
   slide
 }

@@ -1,12 +1,12 @@
 // Makes a dune whose first row has these floors and depths, beside three rows of high bare rock.
-fn strip(floors: [u8; 6], depths: [Size; 6]) -> Dune {
+fn strip(floors: [u8; 6], depths: [Size; 6], cracked_roof: Plot = 23) -> Dune {
   var floor: [u8; plot_count] = [99; plot_count], sand: [Size; plot_count] = [0; plot_count]
   for plot in 0..6 {
     floor[plot] = floors[plot]
     sand[plot] = depths[plot]
   }
 
-  Dune(floor, sand)
+  Dune(floor, sand, cracked_roof)
 }
 
 test "sand runs over level ground, and stops where the ground rises" {
@@ -32,6 +32,19 @@ test "only a steep slope with sand on it slides" {
   expect dune.preview(1, :east) fails :too_gentle
   expect dune.preview(1, :west) fails :too_gentle
   expect dune.preview(1, :north) fails :off_the_edge
+}
+
+test "the first slide to land on the cracked roof falls through it, and the next lies on top" {
+  var dune = strip([9, 6, 0, 9, 9, 9], [2, 1, 1, 0, 0, 0], cracked_roof: 2)
+  expect dune.kick(0, :east).falls_through
+  expect dune.sand[..3] == [0, 1, 1] and dune.fallen_sand == 2
+  expect not dune.kick(1, :east).falls_through
+  expect dune.sand[..3] == [0, 0, 2] and dune.fallen_sand == 2
+}
+
+test "a slide that runs over the cracked roof leaves it whole" {
+  var dune = strip([9, 6, 0, 9, 9, 9], [2, 1, 1, 0, 0, 0], cracked_roof: 1)
+  expect not dune.kick(0, :east).falls_through and not dune.has_caved_in()
 }
 
 type Level = u8 where it <= 6

@@ -24,5 +24,5 @@ pub fn staircase() -> Game {
 
   floor: [u8; plot_count] =
     arrays.filled_by(i => u8(30 - 3 * (i % 6) - if i % 6 == 5 { 9 } else { 0 }))
-  Game(village, Dune(floor, [1; plot_count]))
+  Game(village, Dune(floor, [1; plot_count], cracked_roof: plot("B3")))
 }

@@ -1,5 +1,5 @@
 import random
-import ./fixtures { on, staircase, under }
+import ./fixtures { on, plot, staircase, under }
 
 fn after(moves: [Move]) -> Game {
   var game = staircase()
@@ -65,6 +65,17 @@ test "stairs lead to the tunnel once they're bare, and the tunnel has walls" {
   expect after([south, kick, down]).attempt(kick) fails :underground
 }
 
+test "a cave-in blocks the tunnel" {
+  game = after([south, kick, down, south])
+  game.attempt(east)
+
+  var floor = copy game.dune.floor
+  floor[plot("B3")] = 0
+  var fallen = Dune(floor, game.dune.sand, cracked_roof: plot("B3"))
+  expect fallen.kick(plot("A3"), :east).falls_through
+  expect Game { ..game, dune: fallen }.attempt(east) fails :caved_in
+}
+
 test "walking out with all four keepsakes wins" {
   fetch_shovel = [south, kick, down, south, east, north, east, west, south, west, north, up]
   both_yards: List<Move> = [south, east, east, kick, west, west, north]
@@ -91,7 +102,7 @@ test "without water you can still leave, but not walk or kick" {
 test "no run of moves loses sand or a find, and a refused move is free" (seed: Int) {
   var rng = random.new(seed)
   layout = village.lay_out(edit rng)
-  var game = Game(layout, village.bury(edit rng))
+  var game = Game(layout, layout.bury(edit rng))
   sand = game.dune.sand.sum()
   for _ in 0..100 {
     before = game
@@ -107,7 +118,7 @@ test "no run of moves loses sand or a find, and a refused move is free" (seed: I
     move = moves[rng.below(6)]
     _ = game.play(move) catch _ { expect game == before }
 
-    expect game.dune.sand.sum() == sand
+    expect game.dune.sand.sum() + game.dune.fallen_sand == sand
     expect Thing.all.all(
       thing => before.progress(thing) != :found or game.progress(thing) == :found
     )

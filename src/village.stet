@@ -147,12 +147,12 @@ fn fill_places(edit rng: random.Rng, fixed: Map<Plot, Place>) -> [Place; plot_co
 }
 
 // Buries a hillside that falls away to the east, in uneven terraces.
-pub fn bury(edit rng: random.Rng) -> Dune {
+pub fn Village.bury(self, edit rng: random.Rng) -> Dune {
   var floor: [u8; plot_count] = [0; plot_count], sand: [Size; plot_count] = [0; plot_count]
   for plot in 0..plot_count {
     floor[plot] = u8(2 * (grid.columns - 1 - grid.column_of(plot)) + rng.between(0, 2))
     sand[plot] = rng.between(2, 4)
   }
 
-  Dune(floor, sand)
+  Dune(floor, sand, cracked_roof: @tunnel[Int(Cellar.vault)])
 }

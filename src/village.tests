@@ -40,5 +40,5 @@ test "the tunnel runs from yard to yard, past the cistern and under your home" (
 
 test "every plot starts buried" (seed: Int) {
   var rng = random.new(seed)
-  expect bury(edit rng).sand.all(depth => depth > 0)
+  expect village_of(seed).bury(edit rng).sand.all(depth => depth > 0)
 }

@@ -18,6 +18,7 @@ pub fn staircase() -> Game {
     big_house: plot("B1"),
     start: plot("A1"),
     gate: plot("F1"),
+    viper_den: plot("A4"),
     tunnel: [plot("A2"), plot("A3"), plot("B3"), plot("B2"), plot("C2")],
     hiding_places: [on("E1"), on("D1"), under("B2"), on("B1"), under("A3")],
   }

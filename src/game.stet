@@ -1,7 +1,7 @@
 // The rules of play. `Game.play` is the only way to change a game.
 import ./boom { Thing, thing_count }
 import ./dune { Dune, Slide }
-import ./grid { Direction, Spot }
+import ./grid { Direction, Plot, Spot }
 import ./village { Village }
 
 // Water is counted in sips.
@@ -10,6 +10,7 @@ pub const cistern_water = 20
 pub const step_cost = 1
 pub const climb_cost = 2
 pub const kick_cost = 2
+pub const viper_cost = 3  // On top of the step itself.
 
 pub type Way = along(Direction) | down | up
 pub type Move = walk(Way) | kick(Direction) | leave
@@ -33,13 +34,14 @@ pub type Game {
   pub readonly village: Village,
   pub readonly dune: Dune,
   pub readonly at: Spot,
+  pub readonly viper: Plot,  // It hunts by tremor, so it goes to wherever the last slide landed.
   pub readonly water: Size = starting_water,
   pub readonly things: [Progress; thing_count] = [:wedged; thing_count],
   pub readonly has_left: Bool = false,
 }
 
 pub fn Game.new(village: Village, dune: Dune) -> Game {
-  Game { village, dune, at: Spot { plot: village.start } }
+  Game { village, dune, at: Spot { plot: village.start }, viper: village.viper_den }
 }
 
 pub fn Game.progress(self, thing: Thing) -> Progress { @things[Int(thing)] }
@@ -77,7 +79,7 @@ pub fn Game.step(self, from: Spot, way: Way) -> Step {
     :along(direction) => {
       plot = grid.neighbor(from.plot, direction) else fail Refusal.open_desert
       cost = if @dune.is_steep(plot, from.plot) { climb_cost } else { step_cost }
-      Step { to: Spot { plot }, cost }
+      Step { to: Spot { plot }, cost: cost + if plot == @viper { viper_cost } else { 0 } }
     }
     :down | :up => {
       is_below = way == :down
@@ -121,6 +123,7 @@ fn Game.kick(edit self, direction: Direction) -> Slide {
   slide = after.kick(@at.plot, direction) catch reason { fail Refusal.no_slide(reason) }
   @drink(kick_cost)
   @dune = after
+  @viper = slide.to
   if @answer_to(slide) is some(thing) { @things[Int(thing)] = :heard }
   slide
 }

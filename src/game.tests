@@ -27,6 +27,13 @@ test "a step costs a sip, and a steep climb or a kick costs two" {
   expect after([kick]).water == starting_water - 2
 }
 
+test "the viper follows the slides, and edging past it costs three more sips" {
+  expect after([south, south, south]).water == starting_water - 6
+  expect after([kick, south, south, south]).water == starting_water - 5
+  expect after([kick]).viper == plot("F1")
+  expect after([kick, east, east, east, east, east]).water == starting_water - 10
+}
+
 test "each thing answers its own length of slide" {
   expect after([kick]).things == [:wedged, :wedged, :wedged, :wedged, :heard]
   expect after([south, east, kick]).things == [:wedged, :wedged, :wedged, :heard, :wedged]

@@ -47,6 +47,7 @@ pub data Village {
   big_house: Plot,  // The north-west plot of its four.
   start: Plot,
   gate: Plot,
+  viper_den: Plot,
   tunnel: [Plot; cellar_count],
   hiding_places: [Spot; thing_count],
 }
@@ -106,7 +107,15 @@ pub fn lay_out(edit rng: random.Rng) -> Village {
     :cistern => Spot { plot: cistern, is_below: true }
   })
 
-  Village { places: fill_places(edit rng, fixed), big_house, start, gate, tunnel, hiding_places }
+  Village {
+    places: fill_places(edit rng, fixed),
+    big_house,
+    start,
+    gate,
+    viper_den: open[2],
+    tunnel,
+    hiding_places,
+  }
 }
 
 // Tries random paths until one passes under the big house, with both its yards outside it.

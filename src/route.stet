@@ -1,0 +1,70 @@
+// Longer trips, as the cheapest run of single steps.
+import ./dune { Slide }
+import ./game { Game, Move, Way }
+import ./grid { Spot, plot_count }
+
+const ways: [Way; 6] = [:along(:west), :along(:north), :along(:south), :along(:east), :down, :up]
+
+// What a player asks for in one turn.
+pub type Action = move(Move) | go(Spot)
+
+pub type NoRoute {}
+
+data Arrival { cost: Int, from: Spot, way: Way }
+
+// The cheapest way to each spot from where the player stands.
+pub type Routes { start: Spot, arrivals: [Arrival?; 2 * plot_count] }
+
+fn slot(spot: Spot) -> Int {
+  spot.plot + if spot.is_below { plot_count } else { 0 }
+}
+
+pub fn Routes.new(game: Game) -> Routes {
+  var routes = Routes { start: game.at, arrivals: [none; 2 * plot_count] }
+  var waiting = Deque<(Spot, Int)>()
+  waiting.push_back((game.at, 0))
+  while waiting.pop_front() is some((from, cost_so_far)) {
+    for way in ways {
+      step = game.step(from, way) catch _ { continue }
+      cost = cost_so_far + step.cost
+      if routes.cost_to(step.to) is some(best) and best <= cost { continue }
+      routes.arrivals[slot(step.to)] = Arrival { cost, from, way }
+      waiting.push_back((step.to, cost))
+    }
+  }
+
+  routes
+}
+
+pub fn Routes.cost_to(self, spot: Spot) -> Int? {
+  if spot == @start { 0 } else { @arrivals[slot(spot)]?.cost }
+}
+
+fn Routes.ways_to(self, spot: Spot) -> List<Way> {
+  var path = List<Way>(), at = spot
+  while at != @start {
+    arrival = @arrivals[slot(at)] else fail NoRoute {}
+    path.push(arrival.way)
+    at = arrival.from
+  }
+
+  path.reversed()
+}
+
+// Returns the game as it is at the end of the trip.
+pub fn Routes.travel(self, game: Game, spot: Spot) -> Game {
+  var after = game
+  for way in @ways_to(spot) { _ = after.play(:walk(way)) }
+  after
+}
+
+// Takes a whole turn, or else none of it. Returns the slide if it was a kick.
+pub fn perform(edit game: Game, action: Action) -> Slide? {
+  match action {
+    :move(move) => game.play(move)
+    :go(spot) => {
+      game = Routes(game).travel(game, spot)
+      none
+    }
+  }
+}

@@ -86,3 +86,8 @@ pub fn Dune.kick(edit self, from: Plot, direction: Direction) -> Slide {
   if slide.falls_through { @fallen_sand += slide.amount } else { @sand[slide.to] += slide.amount }
   slide
 }
+
+pub fn Dune.can_slide(self, from: Plot, direction: Direction) -> Bool {
+  _ = @preview(from, direction) catch _ { return false }
+  true
+}

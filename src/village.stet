@@ -159,7 +159,7 @@ fn fill_places(edit rng: random.Rng, fixed: Map<Plot, Place>) -> [Place; plot_co
 pub fn Village.bury(self, edit rng: random.Rng) -> Dune {
   var floor: [u8; plot_count] = [0; plot_count], sand: [Size; plot_count] = [0; plot_count]
   for plot in 0..plot_count {
-    floor[plot] = u8(2 * (grid.columns - 1 - grid.column_of(plot)) + rng.between(0, 2))
+    floor[plot] = u8(3 * (grid.columns - 1 - grid.column_of(plot)) + rng.between(0, 3))
     sand[plot] = rng.between(2, 4)
   }
 

@@ -6,7 +6,7 @@ import ./village { Village }
 
 // Water is counted in sips.
 pub const starting_water = 60
-pub const cistern_water = 20
+pub const cistern_water = 30
 pub const step_cost = 1
 pub const climb_cost = 2
 pub const kick_cost = 2

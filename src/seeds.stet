@@ -1,0 +1,43 @@
+// Turns a seed into a village that can be won. Chance and the solver propose, and a replay decides.
+import random
+import ./game { Game }
+import ./route { Action }
+import ./solver { Line }
+import ./village
+
+// The solver knows where everything is. A player has to listen first, and needs water to spare.
+const min_spare_water = 30
+
+// With fewer kicks than this, their order hardly matters.
+const min_kicks = 7
+
+pub type Puzzle { pub readonly start: Game, pub readonly solution: List<Action> }
+  claim wins(@start, @solution)
+
+pub fn wins(start: Game, actions: [Action]) -> Bool {
+  var game = start
+  for action in actions {
+    _ = route.perform(edit game, action) catch _ { return false }
+  }
+
+  game.is_won()
+}
+
+// About one random village in fifteen is kept, so this takes a fraction of a second.
+pub fn Puzzle.new(seed: Int) -> Puzzle {
+  var rng = random.new(seed)
+  loop {
+    layout = village.lay_out(edit rng)
+    start = Game(layout, layout.bury(edit rng))
+    line = solver.solve(start) else continue
+    if not is_worth_playing(line) { continue }
+    if not wins(start, line.actions) { panic("the solver's way wins when it's played") }
+    return Puzzle { start, solution: line.actions }
+  }
+}
+
+fn is_worth_playing(line: Line) -> Bool {
+  line.game.progress(:cistern) == :found
+    and line.game.water >= min_spare_water
+    and line.actions.count(action => action is :move(:kick(_))) >= min_kicks
+}

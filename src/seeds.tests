@@ -1,0 +1,25 @@
+import ./boom { Thing }
+
+test "a seed's village gives up everything, and lets you walk out" {
+  set_time_limit(120s)
+  puzzle = Puzzle(each(0, 1, 6, -1, Int.max_value(), Int.min_value()))
+  var game = copy puzzle.start
+  for action in puzzle.solution { _ = route.perform(edit game, action) }
+  expect game.has_left and game.is_at_gate()
+  expect Thing.all.all(thing => game.progress(thing) == :found)
+}
+
+test "a seed is always the same village, and another seed is another" {
+  set_time_limit(120s)
+  expect Puzzle(6) == Puzzle(6)
+  expect Puzzle(6).start != Puzzle(7).start
+}
+
+test "the replay rejects a way that stops short, skips the slides or makes an illegal move" {
+  puzzle = Puzzle(6)
+  way = puzzle.solution
+  expect wins(puzzle.start, way)
+  expect not wins(puzzle.start, way[..way.size - 1])
+  expect not wins(puzzle.start, way[way.size - 2..])
+  expect not wins(puzzle.start, way + [Action.move(:leave)])
+}

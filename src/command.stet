@@ -1,0 +1,93 @@
+// The lines that a player can type.
+import ./grid { Direction, Plot, Spot }
+import ./route { Action }
+
+pub type Command =
+  | act(Action)
+  | list_slopes(Plot?)  // With no plot, it's the one that you're on.
+  | preview(Plot?, Direction)
+  | look
+  | bag
+  | undo
+  | restart
+  | help
+  | quit
+
+pub const help = """
+  north south east west   walk one plot (n s e w): 1 sip, or 2 up a steep slope
+  down, up                take a yard's stairs, once they're bare (d u): 1 sip
+  go C2, go under C2      walk to a plot, or its cellar, by the cheapest way
+  kick east               kick the slope you're on (k e): 2 sips
+  preview east            show where it would land (p e): free
+  preview C2 east         the same for any plot; `preview C2` lists its slopes
+  look, bag               the map again (or an empty line); what you've found
+  undo, restart           take back a turn, or all of them
+  leave                   walk out at the gate, and end the game
+  help, quit
+
+  A slope is steep if the next plot is 2 or more lower. Kicked sand runs straight
+  on until the ground rises, and pours until both ends are level or your plot is
+  bare. Each length of slide sounds one note, which shakes one thing loose:
+
+    1 teacups    2 goat's collar    3 shovel    4 school bell    5 cistern
+
+  Sound a thing's note, then stand on its bare floor, or in its cellar. Heaps cut
+  later slides short, so think about the long ones first.
+  """
+
+pub fn parse(line: Str) -> Command? {
+  lowered = line.lower_ascii()
+  match lowered.words().list() {
+    [] | ["look" | "l" | "map" | "m"] => :look
+    ["bag" | "b" | "inventory" | "i"] => :bag
+    ["undo" | "z"] => :undo
+    ["restart"] => :restart
+    ["help" | "h" | "?"] => :help
+    ["quit" | "q" | "exit"] => :quit
+    ["leave"] => :act(:move(:leave))
+    ["kick" | "k", word] => :act(:move(:kick(try direction_named(word))))
+    ["preview" | "p"] => :list_slopes(none)
+    ["preview" | "p", word] if direction_named(word) is some(direction) => :preview(none, direction)
+    ["preview" | "p", name] => :list_slopes(try grid.plot_named(name))
+    ["preview" | "p", name, word] => :preview(try grid.plot_named(name), try direction_named(word))
+    ["go" | "g", "under", name] =>
+      :act(:go(Spot { plot: try grid.plot_named(name), is_below: true }))
+    ["go" | "g", word] | [word] => :act(try walk_to(word))
+    else => none
+  }
+}
+
+fn direction_named(word: Str) -> Direction? {
+  Direction.all.first_where(direction => word == direction.name or word == direction.name[..1])
+}
+
+fn walk_to(word: Str) -> Action? {
+  if direction_named(word) is some(direction) { return :move(:walk(:along(direction))) }
+  match word {
+    "down" | "d" => :move(:walk(:down))
+    "up" | "u" => :move(:walk(:up))
+    else => :go(Spot { plot: try grid.plot_named(word) })
+  }
+}
+
+// Returns the line that a player would type for an action.
+pub fn spell(action: Action) -> Text {
+  match action {
+    :go(spot) => "go {if spot.is_below { "under " } else { "" }}{grid.name_of(spot.plot)}"
+    :move(:walk(:along(direction))) => direction.name
+    :move(:walk(:down)) => "down"
+    :move(:walk(:up)) => "up"
+    :move(:kick(direction)) => "kick {direction.name}"
+    :move(:leave) => "leave"
+  }
+}
+
+test "an action reads back as it was spelled" (action: Action) {
+  expect parse(spell(action)) == :act(action)
+}
+
+expect parse("  K  e ") == :act(:move(:kick(:east)))
+expect parse("c2") == :act(:go(Spot { plot: 8 }))
+expect parse("p") == :list_slopes(none) and parse("p b1") == :list_slopes(1)
+expect parse("p s") == :preview(none, :south) and parse("preview B1 w") == :preview(1, :west)
+expect parse(each("kick", "kick up", "go", "go g9", "p a1 a2", "leave now", "dig")) is none

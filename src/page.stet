@@ -1,0 +1,60 @@
+// Whole lines of colored text, to be printed together.
+import colors
+import extra/tui
+import unicode/wrapping
+
+pub const width = 79
+
+pub table Ink | style: tui.Style {
+  plain       | tui.Style {}
+  bold        | tui.Style { bold: true }
+  red         | tui.Style { color: :numbered(203) }
+  orange      | tui.Style { color: :numbered(208) }
+  yellow      | tui.Style { color: :numbered(220) }
+  green       | tui.Style { color: :numbered(76) }
+  blue        | tui.Style { color: :numbered(33) }
+  purple      | tui.Style { color: :numbered(135) }
+  pink        | tui.Style { color: :numbered(212) }
+  sand        | tui.Style { color: :numbered(137) }
+  tremor      | tui.Style { color: :cyan, bold: true }
+  marker      | tui.Style { bold: true, reverse: true }
+}
+
+pub data Span { text: Text, ink: Ink = :plain }
+
+pub type Page { lines: List<List<Span>> }
+
+pub fn Page.new() -> Page { Page { lines: [] } }
+
+pub fn Page.add_line(edit self, take spans: List<Span>) { @lines.push(spans) }
+
+pub fn Page.skip_line(edit self) { @lines.push([]) }
+
+// Adds prose, wrapped to the page's width.
+pub fn Page.say(edit self, text: Str, ink: Ink = :plain) {
+  for line in wrapping.at_spaces(text, F64(width), word => F64(word.char_count())) {
+    @add_line([Span { text: line, ink }])
+  }
+}
+
+// Adds text whose lines are already laid out.
+pub fn Page.quote(edit self, text: Str, ink: Ink = :plain) {
+  for line in text.lines() { @add_line([Span { text: line, ink }]) }
+}
+
+pub fn Page.text(self, palette: colors.ColorSupport = :plain) -> Text {
+  lines = @lines.map(
+    spans => tui.format_runs(
+      spans.map(span => tui.Run { text: span.text, style: span.ink.style }),
+      palette,
+    )
+  )
+  lines.join("\n")
+}
+
+test "prose is wrapped, and only a palette with colors adds codes" {
+  var page = Page()
+  page.say("sand ".repeat(17), :red)
+  expect page.text() == "{"sand ".repeat(15)}sand\nsand"
+  expect page.text(:ansi256).contains("38;5;203")
+}

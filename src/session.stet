@@ -1,0 +1,103 @@
+// One sitting: a line comes in, and a page goes out.
+import ./command { Command }
+import ./dune { Slide }
+import ./game { Game, Refusal }
+import ./grid { Direction, Plot }
+import ./narration
+import ./page { Page }
+import ./route { Action, NoRoute }
+import ./story
+
+// A turn that was taken, with what's needed to take it back.
+data Turn { before: Game, action: Action, slide: Slide? }
+
+pub type Session { pub readonly game: Game, turns: List<Turn> = [], has_quit: Bool = false }
+
+pub fn Session.new(start: Game) -> Session { Session { game: start } }
+
+pub fn Session.is_over(self) -> Bool { @has_quit or @game.has_left }
+
+pub fn Session.welcome(self, seed: Int) -> Page {
+  var page = Page()
+  page.quote("{story.title}   (village {seed})", :bold)
+  page.say(story.opening)
+  page.skip_line()
+  @look(edit page)
+  page.say("Try `preview east`, `kick east` or `go B2`. `help` explains the rest.")
+  page
+}
+
+pub fn Session.respond(edit self, line: Str) -> Page {
+  var page = Page()
+  match command.parse(line) {
+    some(typed) => @obey(edit page, typed)
+    none => page.say("That isn't a command. `help` lists them.")
+  }
+
+  page
+}
+
+fn Session.obey(edit self, edit page: Page, typed: Command) {
+  match typed {
+    :act(action) => @act(edit page, action)
+    :list_slopes(plot) => narration.list_slopes(edit page, @game, plot else @game.at.plot)
+    :preview(plot, direction) => @preview(edit page, plot else @game.at.plot, direction)
+    :look => @look(edit page)
+    :bag => narration.tell_bag(edit page, @game)
+    :undo => @take_back(edit page, 1)
+    :restart => @take_back(edit page, @turns.size)
+    :help => page.quote(command.help)
+    :quit => {
+      page.say("You fold up the map. The dune will keep.")
+      @has_quit = true
+    }
+  }
+}
+
+fn Session.look(self, edit page: Page) {
+  narration.tell_supplies(edit page, @game)
+  narration.tell_surroundings(edit page, @game)
+}
+
+fn Session.preview(self, edit page: Page, plot: Plot, direction: Direction) {
+  slide = @game.dune.preview(plot, direction) catch reason {
+    return page.say(narration.refusal(:no_slide(reason)))
+  }
+
+  page.say("From {grid.name_of(plot)} {narration.forecast(@game, direction, slide)}", :sand)
+}
+
+fn Session.act(edit self, edit page: Page, action: Action) {
+  if action == :go(@game.at) { return page.say("You're already there.") }
+
+  before = @game
+  slide = route.perform(edit @game, action) catch e {
+    return page.say(match e {
+      Refusal(reason) => narration.refusal(reason)
+      NoRoute(_) => "You can't get there from here. Cellars are reached by a bare yard's stairs."
+    })
+  }
+
+  @turns.push(Turn { before, action, slide })
+
+  if @game.has_left { return narration.tell_ending(edit page, @game) }
+
+  narration.tell_supplies(edit page, @game)
+  if slide is some(fallen) {
+    narration.tell_slide(edit page, @game, fallen)
+    if before.answer_to(fallen) is some(thing) { narration.tell_tremor(edit page, @game, thing) }
+  }
+
+  narration.tell_finds(edit page, before, @game)
+  narration.tell_surroundings(edit page, @game)
+}
+
+fn Session.take_back(edit self, edit page: Page, count: Size) {
+  if @turns.is_empty() { return page.say("There's nothing to take back.") }
+
+  kept = @turns.size - count
+  @game = @turns[kept].before
+  @turns.truncate(kept)
+  @look(edit page)
+  page.say("No, that isn't how it went. You take back {count.with_noun("turn", "turns")}.")
+}

@@ -1,0 +1,55 @@
+import ./fixtures { staircase }
+
+fn after(lines: [Str]) -> Session {
+  var session = Session(staircase())
+  for line in lines { _ = session.respond(line) }
+  session
+}
+
+// Returns the answer to the last of these lines.
+fn answer(lines: [Str]) -> Text {
+  var session = after(lines[..lines.size - 1])
+  session.respond(lines[lines.size - 1]).text()
+}
+
+test "a kick does what its preview said, and the thing with that note answers" {
+  expect answer(["p e"])
+    .ends_with("From A1 → east: 1 sand slides 5 to F1, note D (cistern), bares A1")
+  kicked = answer(["k e"])
+  expect kicked.contains("1 sand slides 5 plots, onto the well yard (F1).")
+  expect kicked.contains("(D, 73 Hz)")
+  expect kicked.contains("The cistern moans, and its seal cracks, in the cellar under A3.")
+}
+
+test "a keepsake tells its story when it's found, and again from the bag" {
+  expect answer(["e", "k e"]).contains("the school bell, and why there are two suns")
+  expect answer(["e", "k e", "bag"]).contains("Miss Amal")
+  expect not answer(["bag"]).contains("Miss Amal")
+}
+
+test "looking, previewing, mistyping and being refused change nothing" {
+  line =
+    each("", "bag", "help", "p", "p e", "p c2 w", "dig", "n", "k s", "leave", "go under a2", "b1")
+  expect after(["e", line]) == after(["e"])
+}
+
+test "undo takes back a whole trip, and restart takes back everything" {
+  expect after(["k e", "go e3", "undo"]) == after(["k e"])
+  expect after(["k e", "go e3", "restart"]) == after([])
+  expect answer([each("undo", "restart")]) == "There's nothing to take back."
+}
+
+test "running dry says so, and can be undone" {
+  var lines = List<Str>()
+  for _ in 0..20 { lines.extend(["e", "w"]) }
+  expect answer(lines).contains("Your flask is dry")
+  expect answer(lines + ["e"]).starts_with("You haven't enough water")
+  expect after(lines + ["undo"]).game.water == 2
+}
+
+test "leaving or quitting ends the session" {
+  expect answer(["f1", "leave"]).contains("the map as you brought it")
+  expect answer(["e", "k e", "f1", "leave"]).contains("Some of the map makes sense now")
+  expect after(["f1", "leave"]).is_over() and after(["quit"]).is_over()
+  expect not after(["f1"]).is_over()
+}

@@ -13,8 +13,12 @@ pub fn under(name: Str) -> Spot { Spot { plot: plot(name), is_below: true } }
 // Every row falls by 3 a plot under 1 of sand, so a kick to the east bares its plot and slides to
 // column F. That makes A sound the cistern's note, B the bell's, and so on to the teacups' at E.
 pub fn staircase() -> Game {
+  var places: [Place; plot_count] = arrays.filled_by(i => Place.all[i])
+  places.swap(Int(Place.home), plot("B2"))
+  places.swap(Int(Place.weavers), plot("C2"))
+  places.swap(Int(Place.gate), plot("F1"))
   village = Village {
-    places: arrays.filled_by(i => Place.all[i]),
+    places,
     big_house: plot("B1"),
     start: plot("A1"),
     gate: plot("F1"),

@@ -1,4 +1,5 @@
 // One sitting: a line comes in, and a page goes out.
+import ./chart
 import ./command { Command }
 import ./dune { Slide }
 import ./game { Game, Refusal }
@@ -55,6 +56,7 @@ fn Session.obey(edit self, edit page: Page, typed: Command) {
 }
 
 fn Session.look(self, edit page: Page) {
+  chart.draw(edit page, @game)
   narration.tell_supplies(edit page, @game)
   narration.tell_surroundings(edit page, @game)
 }
@@ -82,6 +84,7 @@ fn Session.act(edit self, edit page: Page, action: Action) {
 
   if @game.has_left { return narration.tell_ending(edit page, @game) }
 
+  chart.draw(edit page, @game)
   narration.tell_supplies(edit page, @game)
   if slide is some(fallen) {
     narration.tell_slide(edit page, @game, fallen)

@@ -16,7 +16,7 @@ test "a kick does what its preview said, and the thing with that note answers" {
   expect answer(["p e"])
     .ends_with("From A1 → east: 1 sand slides 5 to F1, note D (cistern), bares A1")
   kicked = answer(["k e"])
-  expect kicked.contains("1 sand slides 5 plots, onto the well yard (F1).")
+  expect kicked.contains("1 sand slides 5 plots, onto the gate (F1).")
   expect kicked.contains("(D, 73 Hz)")
   expect kicked.contains("The cistern moans, and its seal cracks, in the cellar under A3.")
 }

@@ -1,0 +1,67 @@
+// Draws the map.
+import random
+import ./art
+import ./canvas { Canvas }
+import ./game { Game }
+import ./grid { Direction, Plot, plot_count }
+import ./page { Page }
+import ./village { Village }
+
+// What each row of a panel is for, when something is written over its picture.
+const viper_row = 0
+const player_row = 2
+const depth_row = 4
+
+const legend = "Under each place: its height, ░ its sand, and arrows down its steep slopes."
+
+pub fn draw(edit page: Page, game: Game) {
+  var canvas = Canvas()
+  draw_crayon(edit canvas, game.village)
+  for plot in 0..plot_count { canvas.center(plot, depth_row, survey(game, plot), :sand) }
+  canvas.put(game.viper, 8, viper_row, "~s~e", :red)
+  canvas.center(game.at.plot, player_row, "[YOU]", :marker)
+
+  canvas.print(edit page)
+  page.quote(legend, :sand)
+}
+
+fn draw_crayon(edit canvas: Canvas, village: Village) {
+  // A village is always scribbled in the same way.
+  var hand = random.new(village.tunnel.sum() * plot_count + village.big_house)
+  for plot, place in village.places {
+    if village.is_in_big_house(plot) and plot != village.big_house { continue }
+    name = if plot == village.big_house { "big_house" } else { place.name }
+    lean = hand.below(2)
+    for y, row in art.drawing(name) {
+      canvas.put(plot, lean, y, scribble(edit hand, row.text), row.ink)
+    }
+  }
+}
+
+// A six-year-old's lines wobble, and some of the letters come out small.
+fn scribble(edit hand: random.Rng, text: Str) -> Text {
+  var scribbled = ""
+  for char in text.chars {
+    scribbled.push_char(if hand.below(5) == 0 { slip(char) } else { char })
+  }
+
+  scribbled
+}
+
+table slip(char: Char) -> Char {
+  '|'  => '!'
+  '-'  => '~'
+  '_'  => '.'
+  'A'  => 'a'
+  'E'  => 'e'
+  'R'  => 'Я'
+  'N'  => 'И'
+  else => char
+}
+
+fn survey(game: Game, plot: Plot) -> Text {
+  depth = game.dune.sand[plot]
+  sand = if depth <= 4 { "░".repeat(depth) } else { "░×{depth}" }
+  slopes = Direction.all.filter(direction => game.dune.can_slide(plot, direction))
+  "{game.dune.height(plot)} {sand}{slopes.map(direction => direction.arrow).join("")}"
+}

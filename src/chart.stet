@@ -4,19 +4,23 @@ import ./art
 import ./canvas { Canvas }
 import ./game { Game }
 import ./grid { Direction, Plot, plot_count }
-import ./page { Page }
+import ./page { Page, Span }
+import ./story
 import ./village { Village }
+import ./walls { Walls }
 
 // What each row of a panel is for, when something is written over its picture.
 const viper_row = 0
 const player_row = 2
+const label_row = 3
 const depth_row = 4
 
 const legend = "Under each place: its height, ░ its sand, and arrows down its steep slopes."
 
-pub fn draw(edit page: Page, game: Game) {
+pub fn draw(edit page: Page, game: Game, seen: Walls) {
   var canvas = Canvas()
   draw_crayon(edit canvas, game.village)
+  draw_walls(edit canvas, game.village, seen)
   for plot in 0..plot_count { canvas.center(plot, depth_row, survey(game, plot), :sand) }
   canvas.put(game.viper, 8, viper_row, "~s~e", :red)
   canvas.center(game.at.plot, player_row, "[YOU]", :marker)
@@ -57,6 +61,17 @@ table slip(char: Char) -> Char {
   'R'  => 'Я'
   'N'  => 'И'
   else => char
+}
+
+fn draw_walls(edit canvas: Canvas, village: Village, seen: Walls) {
+  for plot, place in village.places {
+    picture = art.drawing(walls.drawing_of(place))
+    for y in 0..seen.at(plot).rows { canvas.replace_row(plot, y, picture[y]) }
+    if seen.at(plot) == :whole {
+      for y in [label_row, depth_row] { canvas.replace_row(plot, y, Span { text: "" }) }
+      canvas.center(plot, label_row, story.name_of(place).trim_prefix("the "), :bold)
+    }
+  }
 }
 
 fn survey(game: Game, plot: Plot) -> Text {

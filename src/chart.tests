@@ -1,8 +1,9 @@
 import ./fixtures { staircase }
+import ./village { Place }
 
-fn picture(game: Game) -> Text {
+fn picture(game: Game, seen: Walls = Walls()) -> Text {
   var page = Page()
-  draw(edit page, game)
+  draw(edit page, game, seen)
   page.text()
 }
 
@@ -37,4 +38,20 @@ test "the map shows you, the viper, and each plot's height, sand and slopes" {
 test "every village's map fits the page" (seed: Int) {
   map = picture(random_game(seed))
   expect map.lines().all(line => line.char_count() <= page.width)
+}
+
+test "real walls replace the crayon from the roof down" {
+  var game = staircase(), seen = Walls()
+  expect not picture(game).contains("┌")
+
+  slide = game.play(:kick(:east)) else panic("a kick slides")
+  seen.note_slide(slide, game.dune)
+  map = picture(game, seen)
+  expect panel(map, "A1").contains("│ ▫    ▫ │") and panel(map, "A1").contains("school")
+  expect panel(map, "B1").contains("┌┴──┴┐") and not panel(map, "B1").contains("│")
+  expect not panel(map, "A2").contains("┌")
+}
+
+test "every real name fits its panel" (place: Place) {
+  expect story.name_of(place).trim_prefix("the ").size <= canvas.panel_width
 }

@@ -109,3 +109,31 @@
   n | ( )
  w'w'w'ww
    NANNA
+= real_house bold bold bold
+ ┌┴─┴──┴─┴┐
+ │ ▫    ▫ │
+ └───┤ ├──┘
+= real_home bold bold bold
+   ┌┴──┴┐
+   │  ▫ │
+   └┤ ├─┘
+= real_yard bold bold bold
+ ┌──┐  ┌──┐
+ │ ○   ≡≡ │
+ └────────┘
+= real_gate bold bold bold
+ ┌─╥────╥─┐
+ │ ║    ║ │
+ ┴─╨    ╨─┴
+= real_tower bold bold bold
+   ┌┬┬┬┬┐
+   │ ▫▫ │
+  ─┴────┴─
+= real_grove bold bold bold
+  ┬  ┬   ┬
+  │  │ ┬ │
+ ─┴──┴─┴─┴─
+= real_ground bold bold bold
+ ┌─┬─  ─┬─┐
+ ├  ·  ·  ┤
+ └─┴────┴─┘

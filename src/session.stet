@@ -8,11 +8,17 @@ import ./narration
 import ./page { Page }
 import ./route { Action, NoRoute }
 import ./story
+import ./walls { Walls }
 
 // A turn that was taken, with what's needed to take it back.
-data Turn { before: Game, action: Action, slide: Slide? }
+data Turn { before: Game, walls: Walls, action: Action, slide: Slide? }
 
-pub type Session { pub readonly game: Game, turns: List<Turn> = [], has_quit: Bool = false }
+pub type Session {
+  pub readonly game: Game,
+  walls: Walls = Walls(),
+  turns: List<Turn> = [],
+  has_quit: Bool = false,
+}
 
 pub fn Session.new(start: Game) -> Session { Session { game: start } }
 
@@ -56,7 +62,7 @@ fn Session.obey(edit self, edit page: Page, typed: Command) {
 }
 
 fn Session.look(self, edit page: Page) {
-  chart.draw(edit page, @game)
+  chart.draw(edit page, @game, @walls)
   narration.tell_supplies(edit page, @game)
   narration.tell_surroundings(edit page, @game)
 }
@@ -80,11 +86,12 @@ fn Session.act(edit self, edit page: Page, action: Action) {
     })
   }
 
-  @turns.push(Turn { before, action, slide })
+  @turns.push(Turn { before, walls: @walls, action, slide })
+  if slide is some(fallen) { @walls.note_slide(fallen, @game.dune) }
 
   if @game.has_left { return narration.tell_ending(edit page, @game) }
 
-  chart.draw(edit page, @game)
+  chart.draw(edit page, @game, @walls)
   narration.tell_supplies(edit page, @game)
   if slide is some(fallen) {
     narration.tell_slide(edit page, @game, fallen)
@@ -100,6 +107,7 @@ fn Session.take_back(edit self, edit page: Page, count: Size) {
 
   kept = @turns.size - count
   @game = @turns[kept].before
+  @walls = @turns[kept].walls
   @turns.truncate(kept)
   @look(edit page)
   page.say("No, that isn't how it went. You take back {count.with_noun("turn", "turns")}.")

@@ -12,7 +12,7 @@ pub const opening = """
 pub table name_of(place: Place) -> Str {
   :home      => "your house"
   :aunt      => "Aunt Zahra's"
-  :widow     => "Widow Hanna's"
+  :widow     => "Widow Noor's"
   :weavers   => "the weavers'"
   :gate      => "the gate"
   :well_yard => "the well yard"
@@ -39,7 +39,7 @@ pub table name_of(place: Place) -> Str {
 pub table uncovering(place: Place) -> Str {
   :home      => "Your house. It is one room. You can touch both walls at once."
   :aunt      => "This isn't your kitchen. It has its own front door, and Aunt Zahra's name on it."
-  :widow     => "You drew this as your upstairs. It is Widow Hanna's house, with a cot by the bed."
+  :widow     => "You drew this as your upstairs. It is Widow Noor's house, with a cot by the bed."
   :weavers   => "You drew this as your playroom. It is the weavers' house, and that was their loom."
   :gate      => "The gate is standing open. Nobody saw any point in shutting it."
   :well_yard => "The well yard, its rim grooved by ropes. Stairs go down beside the well."

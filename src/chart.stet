@@ -1,7 +1,9 @@
 // Draws the map.
 import random
 import ./art
+import ./boom { Thing }
 import ./canvas { Canvas }
+import ./dune { Slide }
 import ./game { Game }
 import ./grid { Direction, Plot, plot_count }
 import ./page { Page, Span }
@@ -11,22 +13,51 @@ import ./walls { Walls }
 
 // What each row of a panel is for, when something is written over its picture.
 const viper_row = 0
+const mark_row = 1
 const player_row = 2
 const label_row = 3
 const depth_row = 4
 
 const legend = "Under each place: its height, ░ its sand, and arrows down its steep slopes."
 
-pub fn draw(edit page: Page, game: Game, seen: Walls) {
+// What the map is being shown for.
+pub type Occasion = looking | previewing(Direction, Slide) | booming(Slide)
+
+pub fn draw(edit page: Page, game: Game, seen: Walls, occasion: Occasion = :looking) {
   var canvas = Canvas()
   draw_crayon(edit canvas, game.village)
   draw_walls(edit canvas, game.village, seen)
   for plot in 0..plot_count { canvas.center(plot, depth_row, survey(game, plot), :sand) }
+  if occasion is :previewing(direction, slide) { draw_path(edit canvas, direction, slide) }
   canvas.put(game.viper, 8, viper_row, "~s~e", :red)
+  draw_tremors(edit canvas, game, occasion)
   canvas.center(game.at.plot, player_row, "[YOU]", :marker)
 
   canvas.print(edit page)
   page.quote(legend, :sand)
+}
+
+// A thing that has been heard stays marked until it's found, and shakes harder as it answers.
+fn draw_tremors(edit canvas: Canvas, game: Game, occasion: Occasion) {
+  for thing in Thing.all {
+    if game.progress(thing) != :heard { continue }
+    spot = game.village.hiding_place(thing)
+    mark = "({thing.name}{if spot.is_below { "▼" } else { "" }})"
+    is_trembling = occasion is :booming(slide) and game.answer_to(slide) == thing
+    canvas.center(spot.plot, mark_row, if is_trembling { "({mark})" } else { mark }, :tremor)
+    if is_trembling { canvas.center(spot.plot, mark_row - 1, "≈ ≈ ≈ ≈ ≈", :tremor) }
+  }
+}
+
+fn draw_path(edit canvas: Canvas, direction: Direction, slide: Slide) {
+  for plot in 0..plot_count {
+    if not slide.runs_over(plot) { continue }
+    canvas.center(plot, label_row, " {direction.arrow.repeat(6)} ", :marker)
+  }
+
+  canvas.center(slide.from, label_row, "[ -{slide.amount} {direction.arrow} ]", :marker)
+  landing = if slide.falls_through { "CAVE-IN" } else { "+{slide.amount}" }
+  canvas.center(slide.to, label_row, "[ {landing} ]", :marker)
 }
 
 fn draw_crayon(edit canvas: Canvas, village: Village) {

@@ -1,9 +1,9 @@
 import ./fixtures { staircase }
 import ./village { Place }
 
-fn picture(game: Game, seen: Walls = Walls()) -> Text {
+fn picture(game: Game, seen: Walls = Walls(), occasion: Occasion = :looking) -> Text {
   var page = Page()
-  draw(edit page, game, seen)
+  draw(edit page, game, seen, occasion)
   page.text()
 }
 
@@ -54,4 +54,35 @@ test "real walls replace the crayon from the roof down" {
 
 test "every real name fits its panel" (place: Place) {
   expect story.name_of(place).trim_prefix("the ").size <= canvas.panel_width
+}
+
+test "a tremor shows where its thing is, and nothing unheard is marked" (seed: Int) {
+  start = random_game(seed)
+  for direction in Direction.all {
+    var game = copy start
+    slide = (game.play(:kick(direction)) catch _ { continue }) else panic("a kick slides")
+    map = picture(game, occasion: :booming(slide))
+    for thing in Thing.all {
+      mark = "(({thing.name}"
+      home = panel(map, grid.name_of(game.village.hiding_place(thing).plot))
+      expect home.contains(mark)
+        == (thing.length == slide.length and game.progress(thing) != :found)
+      expect map.count(thing.name) == home.count(mark)
+    }
+  }
+}
+
+test "a mark stays after the boom, and says if the thing is in a cellar" {
+  var game = staircase()
+  _ = game.play(:kick(:east))
+  expect panel(picture(game), "A3").contains("(cistern▼)")
+  expect not picture(game).contains("((cistern")
+}
+
+test "a preview draws the slide from its start to its landing" {
+  game = staircase()
+  slide = game.dune.preview(fixtures.plot("C3"), :east)
+  map = picture(game, occasion: :previewing(:east, slide))
+  expect panel(map, "C3").contains("[ -1 → ]") and panel(map, "F3").contains("[ +1 ]")
+  expect panel(map, each("D3", "E3")).contains("→→→→→→") and map.count("→→→→→→") == 2
 }

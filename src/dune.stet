@@ -8,6 +8,11 @@ pub type Length = Int where 1 <= it < grid.columns
 
 pub data Slide { from: Plot, to: Plot, length: Length, amount: Size, falls_through: Bool = false }
 
+// Counts the plot where the slide starts, but not the one where it lands.
+pub fn Slide.runs_over(self, plot: Plot) -> Bool {
+  plot != @to and grid.distance(@from, plot) + grid.distance(plot, @to) == @length
+}
+
 pub type NoSlide = no_sand | off_the_edge | too_gentle
 
 pub type Dune {

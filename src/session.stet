@@ -72,6 +72,7 @@ fn Session.preview(self, edit page: Page, plot: Plot, direction: Direction) {
     return page.say(narration.refusal(:no_slide(reason)))
   }
 
+  chart.draw(edit page, @game, @walls, :previewing(direction, slide))
   page.say("From {grid.name_of(plot)} {narration.forecast(@game, direction, slide)}", :sand)
 }
 
@@ -91,7 +92,12 @@ fn Session.act(edit self, edit page: Page, action: Action) {
 
   if @game.has_left { return narration.tell_ending(edit page, @game) }
 
-  chart.draw(edit page, @game, @walls)
+  chart.draw(
+    edit page,
+    @game,
+    @walls,
+    if slide is some(fallen) { :booming(fallen) } else { :looking },
+  )
   narration.tell_supplies(edit page, @game)
   if slide is some(fallen) {
     narration.tell_slide(edit page, @game, fallen)

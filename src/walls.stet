@@ -20,8 +20,7 @@ pub fn Walls.at(self, plot: Plot) -> Glimpse { @seen[plot] }
 // A slide shows the walls where it started, and combs the roofs that it runs over.
 pub fn Walls.note_slide(edit self, slide: Slide, after: Dune) {
   for plot in 0..plot_count {
-    is_on_path = grid.distance(slide.from, plot) + grid.distance(plot, slide.to) == slide.length
-    if not is_on_path or plot == slide.to { continue }
+    if not slide.runs_over(plot) { continue }
     glimpse: Glimpse = if after.is_bare(plot) {
       :whole
     } else if plot == slide.from {

@@ -2,13 +2,13 @@
 import random
 import ./art
 import ./boom { Thing }
-import ./canvas { Canvas }
+import ./canvas { Canvas, panel_width }
 import ./dune { Slide }
 import ./game { Game }
 import ./grid { Direction, Plot, plot_count }
 import ./page { Page, Span }
 import ./story
-import ./village { Village }
+import ./village { Cellar, Village }
 import ./walls { Walls }
 
 // What each row of a panel is for, when something is written over its picture.
@@ -18,23 +18,57 @@ const player_row = 2
 const label_row = 3
 const depth_row = 4
 
-const legend = "Under each place: its height, ░ its sand, and arrows down its steep slopes."
+const surface_legend = "Under each place: its height, ░ its sand, and arrows down its steep slopes."
+const tunnel_legend = "Your lamp shows the old water tunnel. You never drew this."
 
 // What the map is being shown for.
 pub type Occasion = looking | previewing(Direction, Slide) | booming(Slide)
 
 pub fn draw(edit page: Page, game: Game, seen: Walls, occasion: Occasion = :looking) {
+  // A slide is always previewed on the surface, even from a cellar.
+  shows_tunnel = game.at.is_below and occasion is not :previewing(_, _)
   var canvas = Canvas()
-  draw_crayon(edit canvas, game.village)
-  draw_walls(edit canvas, game.village, seen)
-  for plot in 0..plot_count { canvas.center(plot, depth_row, survey(game, plot), :sand) }
+  if shows_tunnel { draw_tunnel(edit canvas, game) } else { draw_surface(edit canvas, game, seen) }
   if occasion is :previewing(direction, slide) { draw_path(edit canvas, direction, slide) }
-  canvas.put(game.viper, 8, viper_row, "~s~e", :red)
   draw_tremors(edit canvas, game, occasion)
   canvas.center(game.at.plot, player_row, "[YOU]", :marker)
 
   canvas.print(edit page)
-  page.quote(legend, :sand)
+  page.quote(if shows_tunnel { tunnel_legend } else { surface_legend }, :sand)
+}
+
+fn draw_surface(edit canvas: Canvas, game: Game, seen: Walls) {
+  draw_crayon(edit canvas, game.village)
+  draw_walls(edit canvas, game.village, seen)
+  for plot in 0..plot_count { canvas.center(plot, depth_row, survey(game, plot), :sand) }
+  canvas.put(game.viper, 8, viper_row, "~s~e", :red)
+}
+
+fn draw_tunnel(edit canvas: Canvas, game: Game) {
+  tunnel = game.village.tunnel
+  for i, plot in tunnel {
+    for y, row in art.drawing("cellar") { canvas.put(plot, 0, y, row.text, row.ink) }
+    canvas.center(plot, mark_row, cellar_label(game, Cellar.all[i], plot), :sand)
+  }
+
+  // A passage is drawn from its western or northern end.
+  for i in 1..tunnel.size {
+    end = min(tunnel[i - 1], tunnel[i])
+    if grid.row_of(tunnel[i - 1]) == grid.row_of(tunnel[i]) {
+      canvas.put(end, panel_width - 1, player_row, "╞═╡", :plain)
+    } else {
+      for y, piece in ["╥", "║", "╨"] { canvas.center(end, label_row + y, piece, :plain) }
+    }
+  }
+}
+
+fn cellar_label(game: Game, cellar: Cellar, plot: Plot) -> Str {
+  match cellar {
+    :well_stairs | :fig_stairs => if game.dune.is_bare(plot) { "≡ stairs" } else { "░ stairs" }
+    :cistern => "cistern"
+    :vault => if game.dune.has_caved_in() { "░░░░░░░░░░" } else { "cracked" }
+    :home => "our cellar"
+  }
 }
 
 // A thing that has been heard stays marked until it's found, and shakes harder as it answers.

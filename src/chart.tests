@@ -1,4 +1,5 @@
 import ./fixtures { staircase }
+import ./game { Move }
 import ./village { Place }
 
 fn picture(game: Game, seen: Walls = Walls(), occasion: Occasion = :looking) -> Text {
@@ -53,7 +54,7 @@ test "real walls replace the crayon from the roof down" {
 }
 
 test "every real name fits its panel" (place: Place) {
-  expect story.name_of(place).trim_prefix("the ").size <= canvas.panel_width
+  expect story.name_of(place).trim_prefix("the ").size <= panel_width
 }
 
 test "a tremor shows where its thing is, and nothing unheard is marked" (seed: Int) {
@@ -85,4 +86,17 @@ test "a preview draws the slide from its start to its landing" {
   map = picture(game, occasion: :previewing(:east, slide))
   expect panel(map, "C3").contains("[ -1 → ]") and panel(map, "F3").contains("[ +1 ]")
   expect panel(map, each("D3", "E3")).contains("→→→→→→") and map.count("→→→→→→") == 2
+}
+
+test "below ground the map shows the tunnel, and which stairs are open" {
+  var game = staircase()
+  for move in [Move.walk(:along(:south)), Move.kick(:east), Move.walk(:down)] {
+    _ = game.play(move)
+  }
+
+  map = picture(game)
+  expect panel(map, "A2").contains("≡ stairs") and panel(map, "A2").contains("[YOU]")
+  expect panel(map, "C2").contains("░ stairs") and panel(map, "B3").contains("cracked")
+  expect map.count("║") == 2 and map.count("╞═╡") == 2
+  expect panel(map, "F4").is_blank()
 }

@@ -137,3 +137,8 @@
  ┌─┬─  ─┬─┐
  ├  ·  ·  ┤
  └─┴────┴─┘
+= cellar plain plain plain plain
+╭──────────╮
+│          │
+│          │
+╰──────────╯

@@ -8,7 +8,8 @@ pub type Command =
   | preview(Plot?, Direction)
   | look
   | bag
-  | undo
+  | hint
+  | undo(Size)
   | restart
   | help
   | quit
@@ -21,7 +22,8 @@ pub const help = """
   preview east            show where it would land (p e): free
   preview C2 east         the same for any plot; `preview C2` lists its slopes
   look, bag               the map again (or an empty line); what you've found
-  undo, restart           take back a turn, or all of them
+  undo, undo 3, restart   take back a turn, several, or all of them
+  hint                    the next turn of a way to win
   leave                   walk out at the gate, and end the game
   help, quit
 
@@ -40,7 +42,9 @@ pub fn parse(line: Str) -> Command? {
   match lowered.words().list() {
     [] | ["look" | "l" | "map" | "m"] => :look
     ["bag" | "b" | "inventory" | "i"] => :bag
-    ["undo" | "z"] => :undo
+    ["hint"] => :hint
+    ["undo" | "z"] => :undo(1)
+    ["undo" | "z", count] => :undo(try Size.of(try count.to_int()))
     ["restart"] => :restart
     ["help" | "h" | "?"] => :help
     ["quit" | "q" | "exit"] => :quit
@@ -90,4 +94,4 @@ expect parse("  K  e ") == :act(:move(:kick(:east)))
 expect parse("c2") == :act(:go(Spot { plot: 8 }))
 expect parse("p") == :list_slopes(none) and parse("p b1") == :list_slopes(1)
 expect parse("p s") == :preview(none, :south) and parse("preview B1 w") == :preview(1, :west)
-expect parse(each("kick", "kick up", "go", "go g9", "p a1 a2", "leave now", "dig")) is none
+expect parse(each("kick", "kick up", "go", "go g9", "p a1 a2", "undo -1", "undo x", "dig")) is none

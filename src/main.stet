@@ -17,7 +17,8 @@ const random_seeds = 100_000
 
 fn play(seed: Int) {
   palette = terminal.palette(:output)
-  var session = Session(Puzzle(seed).start)
+  puzzle = Puzzle(seed)
+  var session = Session(puzzle.start, puzzle.solution)
   Console.print(session.welcome(seed).text(palette))
 
   var input = io.stdin()

@@ -7,6 +7,7 @@ import ./grid { Direction, Plot }
 import ./narration
 import ./page { Page }
 import ./route { Action, NoRoute }
+import ./solver
 import ./story
 import ./walls { Walls }
 
@@ -17,10 +18,13 @@ pub type Session {
   pub readonly game: Game,
   walls: Walls = Walls(),
   turns: List<Turn> = [],
+  known_way: List<Action>,  // It wins from the start, and hints follow it.
   has_quit: Bool = false,
 }
 
-pub fn Session.new(start: Game) -> Session { Session { game: start } }
+pub fn Session.new(start: Game, solution: [Action]) -> Session {
+  Session { game: start, known_way: solution }
+}
 
 pub fn Session.is_over(self) -> Bool { @has_quit or @game.has_left }
 
@@ -51,7 +55,8 @@ fn Session.obey(edit self, edit page: Page, typed: Command) {
     :preview(plot, direction) => @preview(edit page, plot else @game.at.plot, direction)
     :look => @look(edit page)
     :bag => narration.tell_bag(edit page, @game)
-    :undo => @take_back(edit page, 1)
+    :hint => @hint(edit page)
+    :undo(count) => @take_back(edit page, count)
     :restart => @take_back(edit page, @turns.size)
     :help => page.quote(command.help)
     :quit => {
@@ -109,7 +114,10 @@ fn Session.act(edit self, edit page: Page, action: Action) {
 }
 
 fn Session.take_back(edit self, edit page: Page, count: Size) {
-  if @turns.is_empty() { return page.say("There's nothing to take back.") }
+  if count == 0 or @turns.is_empty() { return page.say("There's nothing to take back.") }
+  if count > @turns.size {
+    return page.say("You have only taken {@turns.size.with_noun("turn", "turns")}.")
+  }
 
   kept = @turns.size - count
   @game = @turns[kept].before
@@ -117,4 +125,30 @@ fn Session.take_back(edit self, edit page: Page, count: Size) {
   @turns.truncate(kept)
   @look(edit page)
   page.say("No, that isn't how it went. You take back {count.with_noun("turn", "turns")}.")
+}
+
+fn Session.hint(edit self, edit page: Page) {
+  kept = @rejoin_known_way()
+  advice = if kept == @turns.size {
+    "`{command.spell(@known_way[kept])}`."
+  } else {
+    "I can't see a way from here. There's one after `undo {@turns.size - kept}`."
+  }
+
+  page.say("Papa would say: {advice}")
+}
+
+// Finds a way to win that keeps as many of the player's turns as it can, and returns how many.
+fn Session.rejoin_known_way(edit self) -> Size {
+  taken = @turns.map(turn => turn.action)
+  var shared = 0
+  while shared < taken.size and taken[shared] == @known_way[shared] { shared += 1 }
+
+  for kept in reverse shared + 1..taken.size + 1 {
+    line = solver.solve(if kept == taken.size { @game } else { @turns[kept].before }) else continue
+    @known_way = taken[..kept] + line.actions
+    return kept
+  }
+
+  shared
 }

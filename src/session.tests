@@ -1,8 +1,11 @@
+import random
 import ./fixtures { staircase }
+import ./seeds { Puzzle }
 
 fn after(lines: [Str]) -> Session {
-  var session = Session(staircase())
-  for line in lines { _ = session.respond(line) }
+  line = solver.solve(staircase()) else panic("the staircase can be won")
+  var session = Session(staircase(), line.actions)
+  for typed in lines { _ = session.respond(typed) }
   session
 }
 
@@ -36,6 +39,8 @@ test "looking, previewing, mistyping and being refused change nothing" {
 test "undo takes back a whole trip, and restart takes back everything" {
   expect after(["k e", "go e3", "undo"]) == after(["k e"])
   expect after(["k e", "go e3", "restart"]) == after([])
+  expect after(["k e", "e", "k e", "undo 2"]) == after(["k e"])
+  expect answer(["k e", "undo 2"]) == "You have only taken 1 turn."
   expect answer([each("undo", "restart")]) == "There's nothing to take back."
 }
 
@@ -52,4 +57,22 @@ test "leaving or quitting ends the session" {
   expect answer(["e", "k e", "f1", "leave"]).contains("Some of the map makes sense now")
   expect after(["f1", "leave"]).is_over() and after(["quit"]).is_over()
   expect not after(["f1"]).is_over()
+}
+
+test "however you've blundered, doing what the hints say wins" {
+  set_time_limit(120s)
+  seed = each(0..8)
+  puzzle = Puzzle(seed)
+  var session = Session(puzzle.start, puzzle.solution), rng = random.new(seed)
+  for _ in 0..seed * seed * 3 {
+    _ = session.respond("{["", "k "][rng.below(2)]}{["n", "s", "e", "w"][rng.below(4)]}")
+  }
+
+  for _ in 0..100 {
+    if session.is_over() { break }
+    hint = session.respond("hint").text().replace("\n", " ")
+    _ = session.respond(hint.split('`').get(1) else panic("a hint names a command"))
+  }
+
+  expect session.game.is_won()
 }

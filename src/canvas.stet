@@ -39,10 +39,14 @@ pub fn Canvas.center(edit self, plot: Plot, y: Int, text: Str, ink: Ink) {
   @put(plot, (panel_width - text.char_count()) / 2, y, text, ink)
 }
 
-// Replaces a whole row of one panel.
-pub fn Canvas.replace_row(edit self, plot: Plot, y: Int, span: Span) {
+pub fn Canvas.erase(edit self, plot: Plot, y: Int) {
   @put(plot, 0, y, " ".repeat(panel_width), :plain)
-  @put(plot, 0, y, span.text, span.ink)
+}
+
+// Centers the text on an erased row, so that it can't be mistaken for part of a picture.
+pub fn Canvas.stamp(edit self, plot: Plot, y: Int, text: Str, ink: Ink) {
+  @erase(plot, y)
+  @center(plot, y, text, ink)
 }
 
 pub fn Canvas.print(self, edit page: Page) {

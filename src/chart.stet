@@ -6,7 +6,7 @@ import ./canvas { Canvas, panel_width }
 import ./dune { Slide }
 import ./game { Game }
 import ./grid { Direction, Plot, plot_count }
-import ./page { Page, Span }
+import ./page { Page }
 import ./story
 import ./village { Cellar, Village }
 import ./walls { Walls }
@@ -40,7 +40,7 @@ pub fn draw(edit page: Page, game: Game, seen: Walls, occasion: Occasion = :look
 fn draw_surface(edit canvas: Canvas, game: Game, seen: Walls) {
   draw_crayon(edit canvas, game.village)
   draw_walls(edit canvas, game.village, seen)
-  for plot in 0..plot_count { canvas.center(plot, depth_row, survey(game, plot), :sand) }
+  for plot in 0..plot_count { canvas.stamp(plot, depth_row, survey(game, plot), :sand) }
   canvas.put(game.viper, 8, viper_row, "~s~e", :red)
 }
 
@@ -78,20 +78,20 @@ fn draw_tremors(edit canvas: Canvas, game: Game, occasion: Occasion) {
     spot = game.village.hiding_place(thing)
     mark = "({thing.name}{if spot.is_below { "▼" } else { "" }})"
     is_trembling = occasion is :booming(slide) and game.answer_to(slide) == thing
-    canvas.center(spot.plot, mark_row, if is_trembling { "({mark})" } else { mark }, :tremor)
-    if is_trembling { canvas.center(spot.plot, mark_row - 1, "≈ ≈ ≈ ≈ ≈", :tremor) }
+    canvas.stamp(spot.plot, mark_row, if is_trembling { "({mark})" } else { mark }, :tremor)
+    if is_trembling { canvas.center(spot.plot, mark_row - 1, "≈≈≈≈", :tremor) }
   }
 }
 
 fn draw_path(edit canvas: Canvas, direction: Direction, slide: Slide) {
   for plot in 0..plot_count {
     if not slide.runs_over(plot) { continue }
-    canvas.center(plot, label_row, " {direction.arrow.repeat(6)} ", :marker)
+    canvas.stamp(plot, label_row, " {direction.arrow.repeat(6)} ", :marker)
   }
 
-  canvas.center(slide.from, label_row, "[ -{slide.amount} {direction.arrow} ]", :marker)
+  canvas.stamp(slide.from, label_row, "[ -{slide.amount} {direction.arrow} ]", :marker)
   landing = if slide.falls_through { "CAVE-IN" } else { "+{slide.amount}" }
-  canvas.center(slide.to, label_row, "[ {landing} ]", :marker)
+  canvas.stamp(slide.to, label_row, "[ {landing} ]", :marker)
 }
 
 fn draw_crayon(edit canvas: Canvas, village: Village) {
@@ -131,10 +131,13 @@ table slip(char: Char) -> Char {
 fn draw_walls(edit canvas: Canvas, village: Village, seen: Walls) {
   for plot, place in village.places {
     picture = art.drawing(walls.drawing_of(place))
-    for y in 0..seen.at(plot).rows { canvas.replace_row(plot, y, picture[y]) }
+    for y in 0..seen.at(plot).rows {
+      canvas.erase(plot, y)
+      canvas.put(plot, 0, y, picture[y].text, picture[y].ink)
+    }
+
     if seen.at(plot) == :whole {
-      for y in [label_row, depth_row] { canvas.replace_row(plot, y, Span { text: "" }) }
-      canvas.center(plot, label_row, story.name_of(place).trim_prefix("the "), :bold)
+      canvas.stamp(plot, label_row, story.name_of(place).trim_prefix("the "), :bold)
     }
   }
 }

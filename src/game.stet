@@ -92,6 +92,36 @@ pub fn Game.step(self, from: Spot, way: Way) -> Step {
 
 // Makes one move, and returns the slide if it was a kick.
 pub fn Game.play(edit self, move: Move) -> Slide? {
+  claim @dune.total_sand() == (old @dune).total_sand()
+  claim if fails { self == old self }
+
+  // Only a kick moves sand, and it makes the slide that was previewed.
+  claim if succeeds {
+    match move {
+      :kick(direction) => result == (old @dune).preview((old @at).plot, direction)
+      else => result is none and @dune == old @dune
+    }
+  }
+
+  // A thing comes loose at its own length of slide, and at no other time.
+  claim if succeeds {
+    every thing: Thing {
+      (@progress(thing) != :wedged)
+        == ((old self).progress(thing) != :wedged or result?.length == thing.length)
+    }
+  }
+
+  // Nothing is found from afar or through sand, and nothing that's found is lost.
+  claim every thing: Thing {
+    if (old self).progress(thing) == :found {
+      @progress(thing) == :found
+    } else if @progress(thing) == :found {
+      @at == @village.hiding_place(thing) and (@at.is_below or @dune.sand[@at.plot] == 0)
+    } else {
+      true
+    }
+  }
+
   if @has_left { fail Refusal.already_left }
 
   var slide: Slide? = none

@@ -1,5 +1,5 @@
 // These tests run the real main on a simulated machine.
-import server/scenarios { CommandResult, run_command }
+import server/scenarios { CommandResult, run_command, start_command }
 
 fn run(arguments: Str, input: [u8]) -> CommandResult {
   var result = CommandResult {}
@@ -19,3 +19,22 @@ test "a line that isn't text is only a mistyped command" with scenarios {
 }
 
 test "a seed has to be a number" with scenarios { expect run("--seed sand", "").exit_code == 2 }
+
+// This game was played by hand. It also notices a change to the village that a seed gives.
+test "village 11 can be played to its best ending" with scenarios {
+  listening = "k e,e,k e,e,k e,c3,k n,c4,p e,k e"
+  digging = "e2,k s,k e,d2,k e,k e,a4,k e,go under c3,c2,k e,k e,f1,leave"
+  played = run("--seed 11", "{listening},{digging},help".replace(",", "\n"))
+  expect played.exit_code == 0 and played.stdout.count("You have found") == 5
+  expect played.stdout.ends_with("ask him about the whale.\n\nWater 27 ▮▮▮▮▮▮   keepsakes 4 of 4\n")
+  expect played.stdout.lines().all(line => line.char_count() <= 80)
+}
+
+test "a pipe gets no colors, and a terminal does" with scenarios {
+  expect not run("--seed 6", "").stdout.contains("\u{1b}")
+  scenarios.run(main, autostart: false, () => {
+    game = start_command("--seed 6", has_terminal: true)
+    game.type_text("quit\r")
+    expect game.wait_for_exit(1m) == 0 and game.stdout().contains("\u{1b}[")
+  })
+}

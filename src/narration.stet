@@ -73,17 +73,18 @@ pub fn tell_tremor(edit page: Page, game: Game, thing: Thing) {
 }
 
 pub fn tell_finds(edit page: Page, before: Game, after: Game) {
-  for thing in Thing.all {
-    if before.progress(thing) == :found or after.progress(thing) != :found { continue }
+  finds =
+    Thing.all.filter(thing => before.progress(thing) != :found and after.progress(thing) == :found)
+  for thing in finds {
     page.skip_line()
     page.say("You have found {story.title_of(thing)}, and {story.mistake(thing)}.", :green)
     page.say(story.explanation(thing))
     if thing == :cistern {
       page.say("You draw {game.cistern_water} sips, all there is.", :blue)
     }
-
-    page.skip_line()
   }
+
+  if not finds.is_empty() { page.skip_line() }
 }
 
 // Says where you are, and what you could do there.

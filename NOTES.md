@@ -14,3 +14,17 @@
 5. Every seeded village lets me recover everything and walk out on the water I have, and the same
    seed is always the same village.
 6. A mistyped or refused command costs me nothing, and a keepsake that I've found stays mine.
+
+## Other rules
+- A village is only offered if the solver's way takes at least 7 kicks, finds the cistern, and ends
+  with 30 sips or more. Changing the solver or a cost can therefore change a seed's village.
+- Things are picked up without a command, even in the middle of a trip.
+- A trip by `go` is one turn, and isn't begun unless the water will cover it.
+- Running dry doesn't end the program, so that turns can still be taken back.
+- Undo takes back the map's marks and walls too. Burying a place again doesn't hide its real walls.
+- A slide shows the real walls where it starts, and the roofs that it runs over. A place gets its
+  real name on the map once it has been bare.
+- The gate lets you out however deep it's buried, and with any number of keepsakes.
+- The vault only caves in once. Later slides lie on top of it.
+- A hint's search can miss a way to win. It then names the fewest turns to undo for a way it can see.
+- The end of input ends the game with exit code 0, and a bad option exits with 2.

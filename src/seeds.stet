@@ -23,7 +23,7 @@ pub fn wins(start: Game, actions: [Action]) -> Bool {
   game.is_won()
 }
 
-// About one random village in fifteen is kept, so this takes a fraction of a second.
+// Most random villages are passed over, but a keeper usually turns up within a tenth of a second.
 pub fn Puzzle.new(seed: Int) -> Puzzle {
   var rng = random.new(seed)
   loop {

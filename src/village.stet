@@ -1,5 +1,4 @@
 // Where everything is in a village. Nothing here changes in the course of a game.
-import arrays
 import random
 import ./boom { Thing, thing_count }
 import ./dune { Dune }
@@ -99,13 +98,16 @@ pub fn lay_out(edit rng: random.Rng) -> Village {
 
   rng.shuffle(edit open)
 
-  hiding_places: [Spot; thing_count] = arrays.filled_by(i => match Thing.all[i] {
-    :teacups => Spot { plot: if next_door[0] == cistern { next_door[1] } else { next_door[0] } }
-    :collar => Spot { plot: open[0] }
-    :bell => Spot { plot: open[1] }
-    :shovel => Spot { plot: home, is_below: true }
-    :cistern => Spot { plot: cistern, is_below: true }
-  })
+  var hiding_places = [Spot { plot: 0 }; thing_count]
+  for thing in Thing.all {
+    hiding_places[Int(thing)] = match thing {
+      :teacups => Spot { plot: if next_door[0] == cistern { next_door[1] } else { next_door[0] } }
+      :collar => Spot { plot: open[0] }
+      :bell => Spot { plot: open[1] }
+      :shovel => Spot { plot: home, is_below: true }
+      :cistern => Spot { plot: cistern, is_below: true }
+    }
+  }
 
   Village {
     places: fill_places(edit rng, fixed),

@@ -30,11 +30,27 @@ pub fn Dune.new(floor: [u8; plot_count], sand: [Size; plot_count], cracked_roof:
 pub spec fn Dune.total_sand(self) -> Int { @sand.sum() + @fallen_sand }
 
 pub fn Dune.has_caved_in(self) -> Bool { @fallen_sand > 0 }
-pub fn Dune.height(self, plot: Plot) -> Int { Int(@floor[plot]) + @sand[plot] }
+
+pub fn Dune.height(self, plot: Plot) -> Int {
+  claim result == @floor[plot] + @sand[plot]
+
+  Int(@floor[plot]) + @sand[plot]
+}
+
 pub fn Dune.is_bare(self, plot: Plot) -> Bool { @sand[plot] == 0 }
 
 pub fn Dune.is_steep(self, top: Plot, bottom: Plot) -> Bool {
   @height(top) - @height(bottom) >= steep_drop
+}
+
+// Whether the ground never rises on the way from one plot to another that's straight ahead.
+spec fn Dune.never_rises(self, from: Plot, to: Plot, direction: Direction) -> Bool {
+  every plot: Plot {
+    if grid.is_ahead(from, direction, grid.distance(from, plot), plot)
+        and grid.distance(from, plot) < grid.distance(from, to) {
+      grid.neighbor(plot, direction) is some(next) and @height(next) <= @height(plot)
+    }
+  }
 }
 
 // Works out what a kick would do. The sand runs straight on until the ground rises or the village
@@ -49,11 +65,27 @@ pub fn Dune.preview(self, from: Plot, direction: Direction) -> Slide {
     result.from == from and result.length == grid.distance(from, result.to)
   }
 
+  // It runs the way that it was kicked, never uphill, and only a rise or the edge stops it.
+  claim if succeeds { grid.is_ahead(from, direction, result.length, result.to) }
+  claim if succeeds { @never_rises(from, result.to, direction) }
+  claim if succeeds and grid.neighbor(result.to, direction) is some(beyond) {
+    @height(beyond) > @height(result.to)
+  }
+
   claim if succeeds { 1 <= result.amount <= @sand[from] }
 
   // The heap never ends up higher than the place that it fell from.
   claim if succeeds {
     @height(result.to) + result.amount <= @height(from) - result.amount
+  }
+
+  // It pours until the floor is bare, or the two ends are within 1 of level.
+  claim if succeeds and result.amount < @sand[from] {
+    (@height(from) - result.amount) - (@height(result.to) + result.amount) <= 1
+  }
+
+  claim if succeeds {
+    result.falls_through == (result.to == @cracked_roof and @fallen_sand == 0)
   }
 
   if @is_bare(from) { fail NoSlide.no_sand }

@@ -23,8 +23,21 @@ pub fn plot_at(column: Int, row: Int) -> Plot? {
   if 0 <= column < columns and 0 <= row < rows { row * columns + column } else { none }
 }
 
+// Whether `to` lies that many plots from `from`, in a straight line. This is the claims' own
+// compass, so it mustn't use the code's.
+pub spec fn is_ahead(from: Plot, direction: Direction, steps: Int, to: Plot) -> Bool {
+  match direction {
+    :west => to == from - steps and to / columns == from / columns
+    :east => to == from + steps and to / columns == from / columns
+    :north => to == from - steps * columns
+    :south => to == from + steps * columns
+  }
+}
+
 // Returns none at the edge of the village.
 pub fn neighbor(plot: Plot, direction: Direction) -> Plot? {
+  claim every other: Plot { (result == other) == is_ahead(plot, direction, 1, other) }
+
   plot_at(column_of(plot) + direction.east_by, row_of(plot) + direction.south_by)
 }
 

@@ -43,6 +43,13 @@ pub fn Dune.is_steep(self, top: Plot, bottom: Plot) -> Bool {
   @height(top) - @height(bottom) >= steep_drop
 }
 
+// Every steep slope with sand on it slides, and nothing else does.
+pub spec fn Dune.would_slide(self, from: Plot, direction: Direction) -> Bool {
+  @sand[from] > 0
+    and grid.neighbor(from, direction) is some(next)
+    and @height(from) - @height(next) >= 2
+}
+
 // Whether the ground never rises on the way from one plot to another that's straight ahead.
 spec fn Dune.never_rises(self, from: Plot, to: Plot, direction: Direction) -> Bool {
   every plot: Plot {
@@ -56,11 +63,7 @@ spec fn Dune.never_rises(self, from: Plot, to: Plot, direction: Direction) -> Bo
 // Works out what a kick would do. The sand runs straight on until the ground rises or the village
 // ends, and pours until the two ends are level or the floor is bare.
 pub fn Dune.preview(self, from: Plot, direction: Direction) -> Slide {
-  // Every steep slope with sand on it slides, and nothing else does.
-  claim succeeds
-    == (@sand[from] > 0
-      and grid.neighbor(from, direction) is some(next)
-      and @height(from) - @height(next) >= 2)
+  claim succeeds == @would_slide(from, direction)
   claim if succeeds {
     result.from == from and result.length == grid.distance(from, result.to)
   }
@@ -99,24 +102,27 @@ pub fn Dune.preview(self, from: Plot, direction: Direction) -> Slide {
   Slide { from, to, length: grid.distance(from, to), amount, falls_through }
 }
 
+// Whether the slide's sand has gone from its start to its landing, and nothing else has changed.
+pub spec fn Dune.has_slid(self, before: Dune, slide: Slide) -> Bool {
+  landed = if slide.falls_through { 0 } else { slide.amount }
+  @floor == before.floor
+    and @cracked_roof == before.cracked_roof
+    and @sand[slide.from] == before.sand[slide.from] - slide.amount
+    and @sand[slide.to] == before.sand[slide.to] + landed
+    and @fallen_sand == before.fallen_sand + slide.amount - landed
+    and every plot: Plot {
+      if plot != slide.from and plot != slide.to { @sand[plot] == before.sand[plot] }
+    }
+}
+
 pub fn Dune.kick(edit self, from: Plot, direction: Direction) -> Slide {
   claim @total_sand() == (old self).total_sand()
-  claim @floor == old @floor
+  claim succeeds == (old self).would_slide(from, direction)
   claim if fails { self == old self }
 
   // The sand goes just where the preview said, and no other sand moves.
   claim if succeeds { result == (old self).preview(from, direction) }
-  claim if succeeds { @sand[from] == (old @sand)[from] - result.amount }
-  claim if succeeds {
-    (@sand[result.to] - (old @sand)[result.to], @fallen_sand - old @fallen_sand)
-      == if result.falls_through { (0, result.amount) } else { (result.amount, 0) }
-  }
-
-  claim if succeeds {
-    every plot in 0..plot_count {
-      if plot != from and plot != result.to { @sand[plot] == (old @sand)[plot] }
-    }
-  }
+  claim if succeeds { @has_slid(old self, result) }
 
   slide = @preview(from, direction)
   @sand[from] -= slide.amount
@@ -125,6 +131,8 @@ pub fn Dune.kick(edit self, from: Plot, direction: Direction) -> Slide {
 }
 
 pub fn Dune.can_slide(self, from: Plot, direction: Direction) -> Bool {
+  claim result == @would_slide(from, direction)
+
   _ = @preview(from, direction) catch _ { return false }
   true
 }

@@ -98,7 +98,9 @@ pub fn Game.play(edit self, move: Move) -> Slide? {
   // Only a kick moves sand, and it makes the slide that was previewed.
   claim if succeeds {
     match move {
-      :kick(direction) => result == (old @dune).preview((old @at).plot, direction)
+      :kick(direction) => result is some(slide)
+        and slide == (old @dune).preview((old @at).plot, direction)
+        and @dune.has_slid(old @dune, slide)
       else => result is none and @dune == old @dune
     }
   }

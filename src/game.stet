@@ -90,10 +90,73 @@ pub fn Game.step(self, from: Spot, way: Way) -> Step {
   }
 }
 
+// `allows`, `cost_of` and `leads_to` are the rules as README.md gives them. They're for claims, so
+// they mustn't use `step` or the constants above.
+
+// Whether the move can be made, given enough water.
+spec fn Game.allows(self, move: Move) -> Bool {
+  are_stairs_open = @village.has_stairs(@at.plot) and @dune.sand[@at.plot] == 0
+  not @has_left and match move {
+    :walk(:along(direction)) => grid.neighbor(@at.plot, direction) is some(next) and {
+      is_blocked = next == @dune.cracked_roof and @dune.fallen_sand > 0
+      not @at.is_below or (@village.tunnel_joins(@at.plot, next) and not is_blocked)
+    }
+    :walk(:down) => not @at.is_below and are_stairs_open
+    :walk(:up) => @at.is_below and are_stairs_open
+    :kick(direction) => not @at.is_below and @dune.would_slide(@at.plot, direction)
+    :leave => not @at.is_below and @at.plot == @village.gate
+  }
+}
+
+spec fn Game.cost_of(self, move: Move) -> Int {
+  match move {
+    :walk(:along(direction)) if not @at.is_below => {
+      next = grid.neighbor(@at.plot, direction) else return 0
+      is_climb = @dune.height(next) - @dune.height(@at.plot) >= 2
+      (if is_climb { 2 } else { 1 }) + (if next == @viper { 3 } else { 0 })
+    }
+    :walk(_) => 1
+    :kick(_) => 2
+    :leave => 0
+  }
+}
+
+spec fn leads_to(from: Spot, move: Move, to: Spot) -> Bool {
+  match move {
+    :walk(:along(direction)) =>
+      grid.is_ahead(from.plot, direction, 1, to.plot) and to.is_below == from.is_below
+    :walk(:down) => to.plot == from.plot and to.is_below
+    :walk(:up) => to.plot == from.plot and not to.is_below
+    :kick(_) | :leave => to == from
+  }
+}
+
 // Makes one move, and returns the slide if it was a kick.
 pub fn Game.play(edit self, move: Move) -> Slide? {
   claim @dune.total_sand() == (old @dune).total_sand()
+  claim @village == old @village
   claim if fails { self == old self }
+
+  // Every legal move that the water covers is accepted, and no other.
+  claim succeeds == ((old self).allows(move) and (old self).cost_of(move) <= old @water)
+  claim if succeeds {
+    leads_to(old @at, move, @at) and @has_left == (move == :leave)
+  }
+
+  claim if succeeds { @viper == (result?.to else old @viper) }
+
+  // A move takes just its cost, and the cistern gives 30 sips as it's found.
+  claim if succeeds {
+    finds_cistern = @progress(:cistern) == :found and (old self).progress(:cistern) != :found
+    @water == old @water - (old self).cost_of(move) + if finds_cistern { 30 } else { 0 }
+  }
+
+  // Nobody walks or kicks for nothing, or ends up inside solid ground.
+  claim if succeeds and move != :leave and @progress(:cistern) == (old self).progress(:cistern) {
+    @water < old @water
+  }
+
+  claim if @at.is_below and @at != old @at { @village.tunnel.has(@at.plot) }
 
   // Only a kick moves sand, and it makes the slide that was previewed.
   claim if succeeds {

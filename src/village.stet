@@ -55,9 +55,27 @@ pub fn Village.hiding_place(self, thing: Thing) -> Spot { @hiding_places[Int(thi
 
 pub fn Village.cellar_under(self, plot: Plot) -> Cellar? { Cellar.all[try @tunnel.find(plot)] }
 
-pub fn Village.has_stairs(self, plot: Plot) -> Bool { @cellar_under(plot)?.has_stairs else false }
+spec fn Village.tunnel_crosses_itself(self) -> Bool {
+  any i in 0..cellar_count {
+    any j in 0..i { @tunnel[i] == @tunnel[j] }
+  }
+}
+
+pub fn Village.has_stairs(self, plot: Plot) -> Bool {
+  claim if not @tunnel_crosses_itself() {
+    result == (plot == @tunnel[0] or plot == @tunnel[cellar_count - 1])
+  }
+
+  @cellar_under(plot)?.has_stairs else false
+}
 
 pub fn Village.tunnel_joins(self, from: Plot, to: Plot) -> Bool {
+  claim if not @tunnel_crosses_itself() {
+    result == any i in 1..cellar_count {
+      (@tunnel[i - 1], @tunnel[i]) == (from, to) or (@tunnel[i - 1], @tunnel[i]) == (to, from)
+    }
+  }
+
   @tunnel.find(from) is some(a) and @tunnel.find(to) is some(b) and (a - b).abs() == 1
 }
 

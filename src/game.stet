@@ -56,10 +56,19 @@ pub fn Game.has_every_keepsake(self) -> Bool {
   Thing.all.all(thing => not thing.is_keepsake or @progress(thing) == :found)
 }
 
-pub fn Game.is_won(self) -> Bool { @has_left and @has_every_keepsake() }
+pub fn Game.is_won(self) -> Bool {
+  claim result
+    == (@has_left and every thing: Thing { thing == :cistern or @progress(thing) == :found })
+
+  @has_left and @has_every_keepsake()
+}
 
 // Returns the thing that trembles at this slide, unless it has been found.
 pub fn Game.answer_to(self, slide: Slide) -> Thing? {
+  claim every thing: Thing {
+    (result == thing) == (thing.length == slide.length and @progress(thing) != :found)
+  }
+
   Thing.all.first_where(
     thing => thing.note() == boom.note_of(slide.length) and @progress(thing) != :found
   )
@@ -184,6 +193,15 @@ pub fn Game.play(edit self, move: Move) -> Slide? {
       @at == @village.hiding_place(thing) and (@at.is_below or @dune.sand[@at.plot] == 0)
     } else {
       true
+    }
+  }
+
+  // Nothing that's loose is left lying at your feet.
+  claim if succeeds {
+    every thing: Thing {
+      if @at == @village.hiding_place(thing) and (@at.is_below or @dune.sand[@at.plot] == 0) {
+        @progress(thing) != :heard
+      }
     }
   }
 

@@ -1,7 +1,8 @@
-// A village that's small enough to reason about, for the tests of several modules.
+// Villages for the tests of several modules.
+import random
 import ./dune { Dune }
-import ./game { Game }
-import ./grid { Plot, Spot, plot_count }
+import ./game { Game, Move }
+import ./grid { Direction, Plot, Spot, plot_count }
 import ./village { Place, Village }
 
 pub fn plot(name: Str) -> Plot { grid.plot_named(name) else panic("a plot's name") }
@@ -32,4 +33,39 @@ pub fn staircase() -> Game {
   }
 
   Game(village, Dune(floor, [1; plot_count], cracked_roof: plot("B3")))
+}
+
+// Returns a random village, and the game after each legal move of a random walk through it.
+pub fn ramble(seed: Int) -> List<Game> {
+  var rng = random.new(seed)
+  layout = village.lay_out(edit rng)
+  var game = Game(layout, layout.bury(edit rng))
+  var games: List<Game> = [game]
+  for _ in 0..300 {
+    _ = game.play(random_move(edit rng)) catch _ { continue }
+    games.push(game)
+  }
+
+  games
+}
+
+// Going down and kicking downhill are favored, since the cellars would seldom be reached otherwise.
+fn random_move(edit rng: random.Rng) -> Move {
+  direction = Direction.all[rng.below(4)]
+  match rng.below(16) {
+    0..=2 => :walk(:along(direction))
+    3..=4 => :kick(direction)
+    5..=8 => :kick(:east)
+    9 => :walk(:up)
+    else => :walk(:down)
+  }
+}
+
+test "rambles get to marks in cellars, cave-ins, finds and a dry flask" {
+  games = List.filled_by(20, seed => ramble(seed)).flat_map(games => games)
+  expect games.any(game => game.at.is_below and game.progress(:shovel) == :heard)
+  expect games.any(game => game.at.is_below and game.progress(:teacups) == :heard)
+  expect games.any(game => game.at.is_below and game.dune.has_caved_in())
+  expect games.any(game => game.progress(:cistern) == :found)
+  expect games.any(game => game.water == 0)
 }

@@ -46,6 +46,12 @@ pub fn Game.new(village: Village, dune: Dune) -> Game {
 
 pub fn Game.progress(self, thing: Thing) -> Progress { @things[Int(thing)] }
 
+pub spec fn Game.keeps_finds_of(self, before: Game) -> Bool {
+  every thing: Thing {
+    if before.progress(thing) == :found { @progress(thing) == :found }
+  }
+}
+
 pub fn Game.is_within_reach(self, thing: Thing) -> Bool {
   @village.hiding_place(thing) == @at and (@at.is_below or @dune.is_bare(@at.plot))
 }

@@ -1,4 +1,5 @@
 // Longer trips, as the cheapest run of single steps.
+import ./boom { Thing }
 import ./dune { Slide }
 import ./game { Game, Move, Way }
 import ./grid { Spot, plot_count }
@@ -51,15 +52,37 @@ fn Routes.ways_to(self, spot: Spot) -> List<Way> {
   path.reversed()
 }
 
+// Walking moves no sand, shakes nothing loose and loses nothing.
+spec fn has_only_walked(before: Game, after: Game) -> Bool {
+  after.dune == before.dune
+    and after.village == before.village
+    and after.keeps_finds_of(before)
+    and every thing: Thing {
+      (after.progress(thing) == :wedged) == (before.progress(thing) == :wedged)
+    }
+}
+
 // Returns the game as it is at the end of the trip.
 pub fn Routes.travel(self, game: Game, spot: Spot) -> Game {
+  claim if succeeds { has_only_walked(game, result) }
+
   var after = game
-  for way in @ways_to(spot) { _ = after.play(:walk(way)) }
+  for way in @ways_to(spot) {
+    invariant has_only_walked(game, after)
+
+    _ = after.play(:walk(way))
+  }
+
   after
 }
 
 // Takes a whole turn, or else none of it. Returns the slide if it was a kick.
 pub fn perform(edit game: Game, action: Action) -> Slide? {
+  claim if fails { game == old game }
+  claim game.dune.total_sand() == (old game).dune.total_sand()
+  claim game.keeps_finds_of(old game)
+  claim if succeeds and action is :go(_) { result is none and has_only_walked(old game, game) }
+
   match action {
     :move(move) => game.play(move)
     :go(spot) => {

@@ -1,6 +1,7 @@
 import random
-import ./fixtures { on, staircase, under }
+import ./fixtures { on, ramble, staircase, under }
 import ./game { Refusal }
+import ./grid { Direction }
 import ./village
 
 test "a trip goes around the viper" {
@@ -45,6 +46,51 @@ test "a trip costs what its route says, and no step would make one cheaper" (see
     for way in ways {
       step = game.step(Spot { plot }, way) catch _ { continue }
       expect routes.cost_to(step.to) is some(onward) and onward <= cost + step.cost
+    }
+  }
+}
+
+// Finds the least that a walk to each spot can cost, by trying every step until nothing improves.
+fn least_costs(game: Game) -> Map<Spot, Int> {
+  var costs = Map.of_pairs([(game.at, 0)])
+  loop {
+    known = copy costs
+    for from, cost in known {
+      for way in Direction.all.map(direction => Way.along(direction)) + [Way.down, Way.up] {
+        step = game.step(from, way) catch _ { continue }
+        if costs.get(step.to) is some(best) and best <= cost + step.cost { continue }
+        costs[step.to] = cost + step.cost
+      }
+    }
+
+    if costs == known { return costs }
+  }
+}
+
+fn check_trip(before: Game, spot: Spot, least_cost: Int?) {
+  var game = copy before
+  cost = least_cost else {
+    expect perform(edit game, :go(spot)) fails NoRoute {}
+    return
+  }
+
+  _ = perform(edit game, :go(spot)) catch e {
+    expect e is Refusal(:too_thirsty) and cost > before.water
+    return
+  }
+
+  refill = if game.progress(:cistern) == before.progress(:cistern) { 0 } else { 30 }
+  expect game.at == spot and game.water == before.water - cost + refill
+}
+
+test "at any point in a game, a trip arrives at the least cost or has a reason not to" (seed: Int) {
+  games = ramble(seed)
+  for i in 0..games.size by 8 {
+    costs = least_costs(games[i])
+    for plot in 0..plot_count {
+      for spot in [Spot { plot }, Spot { plot, is_below: true }] {
+        check_trip(games[i], spot, costs.get(spot))
+      }
     }
   }
 }

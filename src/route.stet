@@ -76,11 +76,22 @@ pub fn Routes.travel(self, game: Game, spot: Spot) -> Game {
   after
 }
 
+// Returns the game after the move, or none if it's refused. Claims can't call `play` itself.
+fn played(game: Game, move: Move) -> Game? {
+  var after = copy game
+  _ = after.play(move) catch _ { return none }
+  after
+}
+
 // Takes a whole turn, or else none of it. Returns the slide if it was a kick.
 pub fn perform(edit game: Game, action: Action) -> Slide? {
   claim if fails { game == old game }
   claim game.dune.total_sand() == (old game).dune.total_sand()
   claim game.keeps_finds_of(old game)
+  claim if action is :move(move) {
+    if played(old game, move) is some(after) { succeeds and game == after } else { fails }
+  }
+
   claim if succeeds and action is :go(_) { result is none and has_only_walked(old game, game) }
 
   match action {

@@ -21,6 +21,8 @@ pub type Session {
   known_way: List<Action>,  // It wins from the start, and hints follow it.
   has_quit: Bool = false,
 }
+  // However many turns are taken back, there's the same sand.
+  claim every turn in @turns { turn.before.dune.total_sand() == @game.dune.total_sand() }
 
 pub fn Session.new(start: Game, solution: [Action]) -> Session {
   Session { game: start, known_way: solution }
@@ -38,7 +40,53 @@ pub fn Session.welcome(self, seed: Int) -> Page {
   page
 }
 
+// Whether the game, the map and the turns that can be taken back are all as they were.
+spec fn Session.is_unchanged(self, before: Session) -> Bool {
+  @game == before.game and @walls == before.walls and @turns == before.turns
+}
+
+// Whether the action was played by the game's rules and remembered, or else refused for free.
+spec fn Session.has_tried(self, before: Session, action: Action) -> Bool {
+  if action != :go(before.game.at) and outcome(before.game, action) is some(after) {
+    @game == after
+      and @turns.size == before.turns.size + 1
+      and @turns[..before.turns.size] == before.turns
+      and @turns[before.turns.size].before == before.game
+      and @turns[before.turns.size].walls == before.walls
+  } else {
+    @is_unchanged(before)
+  }
+}
+
+spec fn Session.has_taken_back(self, before: Session, count: Int) -> Bool {
+  if not (1 <= count <= before.turns.size) { return @is_unchanged(before) }
+  kept = before.turns.size - count
+  @game == before.turns[kept].before
+    and @walls == before.turns[kept].walls
+    and @turns == before.turns[..kept]
+}
+
+// Returns the game after the action, or none if it's refused. Claims can't call `perform` itself.
+fn outcome(game: Game, action: Action) -> Game? {
+  var after = copy game
+  _ = route.perform(edit after, action) catch _ { return none }
+  after
+}
+
 pub fn Session.respond(edit self, line: Str) -> Page {
+  claim @game.dune.total_sand() == (old @game).dune.total_sand()
+
+  // Only a turn that's accepted, an undo or a restart changes anything.
+  claim match command.parse(line) {
+    some(:act(action)) => @has_tried(old self, action)
+    some(:undo(count)) => @has_taken_back(old self, count)
+    some(:restart) => @has_taken_back(old self, (old @turns).size)
+    else => @is_unchanged(old self)
+  }
+
+  // Nothing that you type loses a find, unless you ask to go back.
+  claim command.parse(line) is some(:undo(_) | :restart) or @game.keeps_finds_of(old @game)
+
   var page = Page()
   match command.parse(line) {
     some(typed) => @obey(edit page, typed)

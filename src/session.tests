@@ -1,5 +1,5 @@
 import random
-import ./fixtures { staircase }
+import ./fixtures { ramble, staircase }
 import ./seeds { Puzzle }
 
 fn after(lines: [Str]) -> Session {
@@ -34,6 +34,40 @@ test "looking, previewing, mistyping and being refused change nothing" {
   line =
     each("", "bag", "help", "p", "p e", "p c2 w", "dig", "n", "k s", "leave", "go under a2", "b1")
   expect after(["e", line]) == after(["e"])
+}
+
+test "at any point in a game, a preview or a mistyped line changes nothing" (
+  seed: Int,
+  plot: Plot,
+  direction: Direction,
+) {
+  place = grid.name_of(plot)
+  previews = [
+    "preview",
+    "p {direction.name}",
+    "preview {place}",
+    "preview {place} {direction.name}",
+  ]
+  slips = ["kick", "kick {place}", "go {place} {direction.name}", "go under", "leave now", "undo x"]
+  games = ramble(seed)
+  for i in 0..games.size by 6 {
+    var session = Session(games[i], [])
+    _ = session.respond("kick east")
+    before = session
+    for line in previews[..] + slips {
+      _ = session.respond(line)
+      expect session == before
+    }
+  }
+}
+
+test "a trip that's a sip too far isn't begun, and leaves nothing to undo" {
+  var lines = List<Str>()
+  for _ in 0..19 { lines.extend(["e", "w"]) }
+  expect after(lines).game.water == 3
+  expect answer(lines + ["go e1"]).starts_with("You haven't enough water")
+  expect after(lines + ["go e1"]) == after(lines)
+  expect after(lines + ["go d1"]).game.water == 0
 }
 
 test "undo takes back a whole trip, and restart takes back everything" {

@@ -5,7 +5,7 @@ import ./boom { Thing }
 import ./canvas { Canvas, panel_width }
 import ./dune { Slide }
 import ./game { Game }
-import ./grid { Direction, Plot, plot_count }
+import ./grid { Direction, Plot, Spot, plot_count }
 import ./page { Page }
 import ./story
 import ./village { Cellar, Village }
@@ -28,10 +28,16 @@ pub fn draw(edit page: Page, game: Game, seen: Walls, occasion: Occasion = :look
   // A slide is always previewed on the surface, even from a cellar.
   shows_tunnel = game.at.is_below and occasion is not :previewing(_, _)
   var canvas = Canvas()
-  if shows_tunnel { draw_tunnel(edit canvas, game) } else { draw_surface(edit canvas, game, seen) }
-  if occasion is :previewing(direction, slide) { draw_path(edit canvas, direction, slide) }
-  draw_tremors(edit canvas, game, occasion)
-  canvas.center(game.at.plot, player_row, "[YOU]", :marker)
+  if shows_tunnel {
+    draw_tunnel(edit canvas, game)
+  } else {
+    draw_surface(edit canvas, game, seen)
+    if occasion is :previewing(direction, slide) { draw_path(edit canvas, direction, slide) }
+    draw_tremors(edit canvas, game, occasion)
+  }
+
+  you = if game.at.is_below and not shows_tunnel { "[YOU▼]" } else { "[YOU]" }
+  canvas.center(game.at.plot, player_row, you, :marker)
 
   canvas.print(edit page)
   page.quote(if shows_tunnel { tunnel_legend } else { surface_legend }, :sand)
@@ -49,6 +55,14 @@ fn draw_tunnel(edit canvas: Canvas, game: Game) {
   for i, plot in tunnel {
     for y, row in art.drawing("cellar") { canvas.put(plot, 0, y, row.text, row.ink) }
     canvas.center(plot, mark_row, cellar_label(game, Cellar.all[i], plot), :sand)
+  }
+
+  // A mark can share your row, since a loose thing is picked up as soon as you reach it.
+  for thing in Thing.all {
+    spot = game.village.hiding_place(thing)
+    if spot.is_below and game.progress(thing) == :heard {
+      canvas.center(spot.plot, player_row, mark_of(thing, spot), :tremor)
+    }
   }
 
   // A passage is drawn from its western or northern end.
@@ -71,12 +85,16 @@ fn cellar_label(game: Game, cellar: Cellar, plot: Plot) -> Str {
   }
 }
 
+fn mark_of(thing: Thing, spot: Spot) -> Text {
+  "({thing.name}{if spot.is_below { "▼" } else { "" }})"
+}
+
 // A thing that has been heard stays marked until it's found, and shakes harder as it answers.
 fn draw_tremors(edit canvas: Canvas, game: Game, occasion: Occasion) {
   for thing in Thing.all {
     if game.progress(thing) != :heard { continue }
     spot = game.village.hiding_place(thing)
-    mark = "({thing.name}{if spot.is_below { "▼" } else { "" }})"
+    mark = mark_of(thing, spot)
     is_trembling = occasion is :booming(slide) and game.answer_to(slide) == thing
     canvas.stamp(spot.plot, mark_row, if is_trembling { "({mark})" } else { mark }, :tremor)
     if is_trembling { canvas.center(spot.plot, mark_row - 1, "≈≈≈≈", :tremor) }

@@ -1,5 +1,8 @@
-import ./fixtures { staircase }
+import ./command
+import ./fixtures { ramble, staircase }
 import ./game { Move }
+import ./route
+import ./seeds { Puzzle }
 import ./village { Place }
 
 fn picture(game: Game, seen: Walls = Walls(), occasion: Occasion = :looking) -> Text {
@@ -99,4 +102,67 @@ test "below ground the map shows the tunnel, and which stairs are open" {
   expect panel(map, "C2").contains("░ stairs") and panel(map, "B3").contains("cracked")
   expect map.count("║") == 2 and map.count("╞═╡") == 2
   expect panel(map, "F4").is_blank()
+}
+
+test "village 24's tunnel doesn't show the teacups, which are on the ground above its vault" {
+  var game = copy Puzzle(24).start
+  turns = "B1,k e,D1,k e,D2,k e,D3,k s,C4,k e,A4,k e,go under E3"
+  for line in turns.split(',') {
+    some(:act(action)) = command.parse(line) else panic("each line is a turn")
+    _ = route.perform(edit game, action)
+  }
+
+  expect game.progress(:teacups) == :heard
+    and game.village.hiding_place(:teacups) == fixtures.on("D3")
+  expect panel(picture(game), "D3").lines()[1] == "│ cracked  │"
+  expect not picture(game).contains("teacups")
+}
+
+test "a mark in a cellar leaves its label and its walls whole" {
+  var game = staircase()
+  for move in [Move.walk(:along(:south)), Move.kick(:east), Move.walk(:down)] {
+    _ = game.play(move)
+  }
+
+  expect panel(picture(game), "A3").lines()[1..3] == ["│ cistern  │", "│(cistern▼)╞"]
+}
+
+// Expects a mark for you, and for each thing that's been heard and belongs on this map, and no
+// other.
+fn check_marks(map: Str, game: Game, is_tunnel: Bool) {
+  you = if game.at.is_below and not is_tunnel { "[YOU▼]" } else { "[YOU]" }
+  expect panel(map, grid.name_of(game.at.plot)).contains(you) and map.count("[YOU") == 1
+  for thing in Thing.all {
+    spot = game.village.hiding_place(thing)
+    is_marked = game.progress(thing) == :heard and (spot.is_below or not is_tunnel)
+    mark = if spot.is_below { "({thing.name}▼)" } else { "({thing.name})" }
+    expect panel(map, grid.name_of(spot.plot)).contains(mark) == is_marked
+    expect map.count("({thing.name}") == if is_marked { 1 } else { 0 }
+  }
+}
+
+fn check_cellars(map: Str, game: Game) {
+  for plot in 0..plot_count {
+    rows = panel(map, grid.name_of(plot)).lines()
+    i = game.village.tunnel.find(plot) else {
+      expect rows.all(row => row.is_blank())
+      continue
+    }
+
+    stairs = if game.dune.sand[plot] == 0 { "│ ≡ stairs │" } else { "│ ░ stairs │" }
+    vault = if game.dune.fallen_sand == 0 { "│ cracked  │" } else { "│░░░░░░░░░░│" }
+    expect rows[1] == [stairs, "│ cistern  │", vault, "│our cellar│", stairs][i]
+    expect rows[2].char_list()[0] is '│' | '╡' and rows[2].char_list()[11] is '│' | '╞'
+  }
+}
+
+test "all through a game, above ground and below, marks are where things really are" (seed: Int) {
+  for game in ramble(seed) {
+    map = picture(game)
+    check_marks(map, game, is_tunnel: game.at.is_below)
+    if game.at.is_below { check_cellars(map, game) }
+
+    slide = game.dune.preview(fixtures.plot("A2"), :east) catch _ { continue }
+    check_marks(picture(game, occasion: :previewing(:east, slide)), game, is_tunnel: false)
+  }
 }

@@ -5,7 +5,7 @@ import terminal
 import ./seeds { Puzzle }
 import ./session { Session }
 
-// Explore the village that a dune swallowed. Type `help` in the game for its commands.
+// Explore the village that a dune swallowed. In the game, `help` lists commands.
 data Options {
   seed: Int?,  // the village to visit (default: one at random)
 }

@@ -30,6 +30,14 @@ test "village 11 can be played to its best ending" with scenarios {
   expect played.stdout.lines().all(line => line.char_count() <= 80)
 }
 
+test "the longest forecast, the longest seed and the usage all fit 80 columns" with scenarios {
+  forecast = run("--seed 21", "preview B1\n").stdout
+  expect forecast.ends_with("(teacups), bares B1, BREAKS A CELLAR\n    ROOF\n\n")
+  for text in [forecast, run("--seed {Int.min_value()}", "").stdout, run("--help", "").stdout] {
+    expect not text.is_empty() and text.lines().all(line => line.char_count() <= 80)
+  }
+}
+
 test "a pipe gets no colors, and a terminal does" with scenarios {
   expect not run("--seed 6", "").stdout.contains("\u{1b}")
   scenarios.run(main, autostart: false, () => {

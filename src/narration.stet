@@ -32,7 +32,7 @@ pub table refusal(reason: Refusal) -> Str {
   :too_thirsty             => "You haven't enough water for that. You can `undo` or `restart`."
 }
 
-// Says what a kick would do, in one line.
+// Says what a kick would do.
 pub fn forecast(game: Game, direction: Direction, slide: Slide) -> Text {
   var text = "{direction.arrow} {direction.name}: {slide.amount} sand slides {slide.length}"
   text += " to {grid.name_of(slide.to)}, note {boom.note_of(slide.length).letter}"

@@ -4,6 +4,7 @@ import extra/tui
 import unicode/wrapping
 
 pub const width = 79
+const overhang = 2
 
 pub table Ink | style: tui.Style {
   plain       | tui.Style {}
@@ -32,14 +33,27 @@ pub fn Page.skip_line(edit self) { @lines.push([]) }
 
 // Adds prose, wrapped to the page's width.
 pub fn Page.say(edit self, text: Str, ink: Ink = :plain) {
-  for line in wrapping.at_spaces(text, F64(width), word => F64(word.char_count())) {
-    @add_line([Span { text: line, ink }])
+  for line in wrapped(text, width) { @add_line([Span { text: line, ink }]) }
+}
+
+// Adds text whose lines are already laid out. One that's too wide runs on below, indented further.
+pub fn Page.quote(edit self, text: Str, ink: Ink = :plain) {
+  for line in text.lines() {
+    if line.char_count() <= width {
+      @add_line([Span { text: line, ink }])
+      continue
+    }
+
+    indent = line.size - line.trim_start().size
+    for i, row in wrapped(line.trim_start(), width - indent - overhang) {
+      margin = " ".repeat(if i == 0 { indent } else { indent + overhang })
+      @add_line([Span { text: margin + row, ink }])
+    }
   }
 }
 
-// Adds text whose lines are already laid out.
-pub fn Page.quote(edit self, text: Str, ink: Ink = :plain) {
-  for line in text.lines() { @add_line([Span { text: line, ink }]) }
+fn wrapped(text: Str, columns: Int) -> List<Text> {
+  wrapping.at_spaces(text, F64(columns), word => F64(word.char_count()))
 }
 
 pub fn Page.text(self, palette: colors.ColorSupport = :plain) -> Text {
@@ -57,4 +71,13 @@ test "prose is wrapped, and only a palette with colors adds codes" {
   page.say("sand ".repeat(17), :red)
   expect page.text() == "{"sand ".repeat(15)}sand\nsand"
   expect page.text(:ansi256).contains("38;5;203")
+}
+
+test "a quoted line is kept as it is if it fits, and otherwise wraps without losing a word" {
+  line = "{" ".repeat(each(0, 2, 4))}{"é".repeat(each(1..9))}{" sand".repeat(each(13..18))}"
+  var page = Page()
+  page.quote(line)
+  expect (page.text() == line) == (line.char_count() <= width)
+  expect page.text().lines().all(row => row.char_count() <= width)
+  expect page.text().words().list() == line.words().list()
 }

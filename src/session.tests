@@ -110,3 +110,20 @@ test "however you've blundered, doing what the hints say wins" {
 
   expect session.game.is_won()
 }
+
+test "at any point in a game, every answer fits 80 columns" (seed: Int) {
+  var lines: List<Text> = ["", "bag", "help", "dig", "down", "up", "leave", "undo 9", "quit"]
+  for direction in Direction.all {
+    for verb in ["go", "kick", "preview"] { lines.push("{verb} {direction.name}") }
+  }
+
+  for plot in 0..grid.plot_count { lines.push("preview {grid.name_of(plot)}") }
+
+  games = ramble(seed)
+  for i in 0..games.size by 6 {
+    for line in lines {
+      var session = Session(games[i], [])
+      expect session.respond(line).text().lines().filter(row => row.char_count() > 80) == []
+    }
+  }
+}

@@ -166,3 +166,55 @@ test "all through a game, above ground and below, marks are where things really 
     check_marks(picture(game, occasion: :previewing(:east, slide)), game, is_tunnel: false)
   }
 }
+
+test "all through a game, the surface's map has the true heights, sand, slopes and viper" (
+  seed: Int,
+) {
+  for game in ramble(seed).filter(game => not game.at.is_below) {
+    map = picture(game)
+    expect panel(map, grid.name_of(game.viper)).contains("~s~e") and map.count("~s~e") == 1
+    for plot in 0..plot_count {
+      row = panel(map, grid.name_of(plot)).lines()[4].trim()
+      depth = game.dune.sand[plot]
+      expect row.words().first() == "{Int(game.dune.floor[plot]) + depth}"
+      expect if depth > 4 { row.contains("░×{depth}") } else { row.count("░") == depth }
+      for direction in Direction.all {
+        expect row.contains(direction.arrow) == game.dune.can_slide(plot, direction)
+      }
+    }
+  }
+}
+
+fn check_path(game: Game, direction: Direction, slide: Slide) {
+  var expected = Map<Plot, Text>(), at = slide.from
+  expected[at] = "[ -{slide.amount} {direction.arrow} ]"
+  while at != slide.to {
+    at = grid.neighbor(at, direction) else panic("a slide stays in the village")
+    expected[at] = direction.arrow.repeat(6)
+  }
+
+  expected[at] = if slide.falls_through { "[ CAVE-IN ]" } else { "[ +{slide.amount} ]" }
+
+  map = picture(game, occasion: :previewing(direction, slide))
+  plain = picture(game)
+  for plot in 0..plot_count {
+    name = grid.name_of(plot)
+    if expected.get(plot) is some(text) {
+      expect panel(map, name).lines()[3].trim() == text
+    } else {
+      expect panel(map, name) == panel(plain, name)
+    }
+  }
+}
+
+test "in any direction, a preview marks the plots of its slide and no others" (seed: Int) {
+  games = ramble(seed).filter(game => not game.at.is_below)
+  for i in 0..games.size by 12 {
+    for from in 0..plot_count {
+      for direction in Direction.all {
+        slide = games[i].dune.preview(from, direction) catch _ { continue }
+        check_path(games[i], direction, slide)
+      }
+    }
+  }
+}

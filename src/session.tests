@@ -1,6 +1,17 @@
 import random
+import ./boom { Thing }
 import ./fixtures { ramble, staircase }
+import ./grid { Spot, plot_count }
 import ./seeds { Puzzle }
+
+// The note of each length of slide, and the thing that answers it.
+const chord: [(Str, Thing); 5] = [
+  ("E, 165 Hz", :teacups),
+  ("C, 131 Hz", :collar),
+  ("A, 110 Hz", :shovel),
+  ("F, 87 Hz", :bell),
+  ("D, 73 Hz", :cistern),
+]
 
 fn after(lines: [Str]) -> Session {
   line = solver.solve(staircase()) else panic("the staircase can be won")
@@ -22,6 +33,63 @@ test "a kick does what its preview said, and the thing with that note answers" {
   expect kicked.contains("1 sand slides 5 plots, onto the gate (F1).")
   expect kicked.contains("(D, 73 Hz)")
   expect kicked.contains("The cistern moans, and its seal cracks, in the cellar under A3.")
+}
+
+// Returns the answer with its line breaks and indents taken out.
+fn Session.say(edit self, line: Str) -> Text { @respond(line).text().words().list().join(" ") }
+
+// Previews a slope from afar, then goes and kicks it. What's expected is worked out from the sand.
+fn check_forecast(game: Game, from: Plot, direction: Direction) {
+  var session = Session(game, [])
+  name = grid.name_of(from)
+  forecast = session.say("preview {name} {direction.name}")
+  _ = session.say("go {name}")
+  there = session.game
+  if there.at != Spot { plot: from } or there.water < 2 { return }
+
+  report = session.say("kick {direction.name}")
+  sand = session.game.dune.sand
+  amount = game.dune.sand[from] - sand[from]
+  if amount == 0 {
+    expect forecast == report and not forecast.contains("From")
+    return
+  }
+
+  heap = List.filled_by(plot_count, plot => sand[plot] - game.dune.sand[plot]).find(amount)
+  to = heap else game.village.tunnel[2]
+  length = grid.distance(from, to)
+  (note, thing) = chord[length - 1]
+  var expected = "From {name} {direction.arrow} {direction.name}: {amount} sand slides {length}"
+  expected += " to {grid.name_of(to)}, note {note[..1]}"
+  if game.progress(thing) != :found { expected += " ({thing.name})" }
+  if sand[from] == 0 { expected += ", bares {name}" }
+  if heap is none { expected += ", BREAKS A CELLAR ROOF" }
+  expect forecast.ends_with(expected)
+
+  expect report.contains("{amount} sand slides {length} plot")
+  expect report.contains("({grid.name_of(to)}). ") and report.contains("({note})")
+  expect report.contains("A roof gives way") == (heap is none)
+  check_tremors(report, there, thing)
+}
+
+// Expects only the thing with the slide's note to tremble, unless it had been found.
+fn check_tremors(report: Str, before: Game, answering: Thing) {
+  for thing in Thing.all {
+    spot = before.village.hiding_place(thing)
+    place = "{if spot.is_below { "in the cellar under" } else { "at" }} {grid.name_of(spot.plot)}"
+    trembles = thing == answering and before.progress(thing) != :found
+    expect report.contains(story.trembling(thing)) == trembles
+    expect report.contains("{story.trembling(thing)} {place}.") == trembles
+  }
+}
+
+test "at any point in a game, a kick does what its preview said and sounds its note" (seed: Int) {
+  games = ramble(seed)
+  for i in 0..games.size by 12 {
+    for from in 0..plot_count {
+      for direction in Direction.all { check_forecast(games[i], from, direction) }
+    }
+  }
 }
 
 test "a keepsake tells its story when it's found, and again from the bag" {

@@ -41,7 +41,16 @@ pub type Game {
 }
 
 pub fn Game.new(village: Village, dune: Dune) -> Game {
+  claim result.is_fresh() and result.village == village and result.dune == dune
+
   Game { village, dune, at: Spot { plot: village.start }, viper: village.viper_den }
+}
+
+pub spec fn Game.is_fresh(self) -> Bool {
+  @water == 60
+    and @at == Spot { plot: @village.start }
+    and not @has_left
+    and every thing: Thing { @progress(thing) == :wedged }
 }
 
 pub fn Game.progress(self, thing: Thing) -> Progress { @things[Int(thing)] }

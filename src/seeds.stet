@@ -12,19 +12,21 @@ const min_spare_water = 30
 const min_kicks = 7
 
 pub type Puzzle { pub readonly start: Game, pub readonly solution: List<Action> }
-  claim wins(@start, @solution)
+  claim @start.is_fresh() and wins(@start, @solution)
 
+// Whether the actions recover everything, including the cistern, and walk out.
 pub fn wins(start: Game, actions: [Action]) -> Bool {
   var game = start
   for action in actions {
     _ = route.perform(edit game, action) catch _ { return false }
   }
 
-  game.is_won()
+  game.is_won() and game.progress(:cistern) == :found
 }
 
 // Most random villages are passed over, but a keeper usually turns up within a tenth of a second.
-pub fn Puzzle.new(seed: Int) -> Puzzle {
+// It may use no port, so that nothing but the seed can choose the village.
+pub fn Puzzle.new(seed: Int) -> Puzzle uses nothing {
   var rng = random.new(seed)
   loop {
     layout = village.lay_out(edit rng)

@@ -1,4 +1,6 @@
 import ./boom { Thing }
+import ./command
+import ./fixtures { staircase }
 
 test "a seed's village gives up everything, and lets you walk out" {
   set_time_limit(120s)
@@ -7,6 +9,7 @@ test "a seed's village gives up everything, and lets you walk out" {
   for action in puzzle.solution { _ = route.perform(edit game, action) }
   expect game.has_left and game.is_at_gate()
   expect Thing.all.all(thing => game.progress(thing) == :found)
+  expect game.water >= 30 and puzzle.solution.count(action => action is :move(:kick(_))) >= 7
 }
 
 test "a seed is always the same village, and another seed is another" {
@@ -22,4 +25,24 @@ test "the replay rejects a way that stops short, skips the slides or makes an il
   expect not wins(puzzle.start, way[..way.size - 1])
   expect not wins(puzzle.start, way[way.size - 2..])
   expect not wins(puzzle.start, way + [Action.move(:leave)])
+}
+
+fn turns(lines: Str) -> List<Action> {
+  lines.split(',').map(line => {
+    some(:act(action)) = command.parse(line) else panic("each line is a turn")
+    action
+  })
+}
+
+test "the replay rejects a way that leaves a keepsake or the cistern behind" {
+  cellars = "k e,c2,k e,go under b2"
+  surface = "b1,k e,d1,k e,e1,k e,f1,leave"
+  expect wins(staircase(), turns("{cellars},go under a3,{surface}"))
+  expect not wins(staircase(), turns("{cellars},{surface}"))
+  expect not wins(staircase(), turns("{cellars},go under a3,{surface.trim_prefix("b1,k e,")}"))
+
+  // It's a win for a player, who needn't find the cistern.
+  var game = staircase()
+  for action in turns("{cellars},{surface}") { _ = route.perform(edit game, action) }
+  expect game.is_won()
 }

@@ -47,11 +47,18 @@ fn check_forecast(game: Game, from: Plot, direction: Direction) {
   there = session.game
   if there.at != Spot { plot: from } or there.water < 2 { return }
 
+  // With no plot named, it's the one that you're on.
+  nearby = session.say("preview {direction.name}")
+  slopes = session.say("preview")
+  expect nearby == session.say("preview {name} {direction.name}")
+  expect slopes == session.say("preview {name}")
+
   report = session.say("kick {direction.name}")
   sand = session.game.dune.sand
   amount = game.dune.sand[from] - sand[from]
   if amount == 0 {
     expect forecast == report and not forecast.contains("From")
+    expect not slopes.contains(direction.arrow)
     return
   }
 
@@ -64,23 +71,29 @@ fn check_forecast(game: Game, from: Plot, direction: Direction) {
   if game.progress(thing) != :found { expected += " ({thing.name})" }
   if sand[from] == 0 { expected += ", bares {name}" }
   if heap is none { expected += ", BREAKS A CELLAR ROOF" }
-  expect forecast.ends_with(expected)
+  expect forecast.ends_with(expected) and forecast.contains("[ -{amount} {direction.arrow} ]")
+  expect slopes.contains(nearby.cut_text("From {name} ").1 else panic("a forecast names its plot"))
 
   expect report.contains("{amount} sand slides {length} plot")
   expect report.contains("({grid.name_of(to)}). ") and report.contains("({note})")
   expect report.contains("A roof gives way") == (heap is none)
-  check_tremors(report, there, thing)
+  expect session.walls.at(from) == if sand[from] == 0 { :whole } else { :walls }
+  check_tremors(report, there, session.game, thing)
 }
 
 // Expects only the thing with the slide's note to tremble, unless it had been found.
-fn check_tremors(report: Str, before: Game, answering: Thing) {
+fn check_tremors(report: Str, before: Game, after: Game, answering: Thing) {
   for thing in Thing.all {
-    spot = before.village.hiding_place(thing)
-    place = "{if spot.is_below { "in the cellar under" } else { "at" }} {grid.name_of(spot.plot)}"
     trembles = thing == answering and before.progress(thing) != :found
     expect report.contains(story.trembling(thing)) == trembles
-    expect report.contains("{story.trembling(thing)} {place}.") == trembles
+    expect report.contains("{story.trembling(thing)} {true_place(before, thing)}.") == trembles
+    expect report.contains("(({thing.name}") == (trembles and after.progress(thing) != :found)
   }
+}
+
+fn true_place(game: Game, thing: Thing) -> Text {
+  spot = game.village.hiding_place(thing)
+  "{if spot.is_below { "in the cellar under" } else { "at" }} {grid.name_of(spot.plot)}"
 }
 
 test "at any point in a game, a kick does what its preview said and sounds its note" (seed: Int) {
@@ -89,6 +102,28 @@ test "at any point in a game, a kick does what its preview said and sounds its n
     for from in 0..plot_count {
       for direction in Direction.all { check_forecast(games[i], from, direction) }
     }
+  }
+}
+
+test "all through a game, the bag and your surroundings tell the truth about each thing" (
+  seed: Int,
+) {
+  for game in ramble(seed) {
+    var session = Session(game, [])
+    bag = session.say("bag")
+    look = session.say("look")
+    for i, (_, thing) in chord {
+      progress = game.progress(thing)
+      title = story.title_of(thing)
+      expect bag.contains("{title}, not yet heard.") == (progress == :wedged)
+      expect bag.contains("{title}, {true_place(game, thing)}.") == (progress == :heard)
+      expect bag.contains(story.explanation(thing)) == (progress == :found)
+      expect look.contains("A slide of {i + 1} would loosen it.")
+        == (progress == :wedged and game.is_within_reach(thing))
+    }
+
+    keepsakes = chord[..4].count(((_, thing)) => game.progress(thing) == :found)
+    expect look.contains("Water {game.water} ") and look.contains("keepsakes {keepsakes} of 4")
   }
 }
 

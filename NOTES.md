@@ -21,7 +21,8 @@
 - Things are picked up without a command, even in the middle of a trip.
 - A trip by `go` is one turn, and isn't begun unless the water will cover it.
 - Running dry doesn't end the program, so that turns can still be taken back.
-- Undo takes back the map's marks and walls too. Burying a place again doesn't hide its real walls.
+- Undo takes back finds, and the map's marks and walls too. Burying a place again doesn't hide its
+  real walls.
 - A slide shows the real walls where it starts, and the roofs that it runs over. A place gets its
   real name on the map once it has been bare.
 - The tunnel's map marks only what's in its cellars. A preview from a cellar shows the surface, with

@@ -67,11 +67,7 @@ pub fn Routes.travel(self, game: Game, spot: Spot) -> Game {
   claim if succeeds { has_only_walked(game, result) }
 
   var after = game
-  for way in @ways_to(spot) {
-    invariant has_only_walked(game, after)
-
-    _ = after.play(:walk(way))
-  }
+  for way in @ways_to(spot) { _ = after.play(:walk(way)) }
 
   after
 }

@@ -40,8 +40,8 @@ In village 11, try `preview east`, `kick east`, `go B1` and `kick east`. `help` 
 - *Single moves* (src/game.stet). A step, a kick or leaving is accepted just when it's legal and the
   water covers it. It takes you where it should, and costs what's listed above. The cistern gives
   its 30 sips once, as it's found, and nothing else changes the water. The viper moves only to where
-  a slide lands. Stairs are only at the tunnel's ends, and passages only join its next cellars,
-  provided that it doesn't cross itself, which is only tested.
+  a slide lands. The tunnel has stairs at its two ends and joins its cellars in order, provided
+  that it doesn't cross itself, which is only tested.
 - *Finds.* A thing comes loose at its own length of slide, and at no other time. It's found as soon
   as it's loose and you're on its bare floor or in its cellar, and never otherwise. Only `undo` or
   `restart` can take a find away.

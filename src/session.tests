@@ -196,6 +196,30 @@ test "leaving or quitting ends the session" {
   expect not after(["f1"]).is_over()
 }
 
+// Returns a sitting in a real village, after these lines.
+fn visit(seed: Int, lines: [Str]) -> Session {
+  puzzle = Puzzle(seed)
+  var session = Session(puzzle.start, puzzle.solution)
+  for line in lines { _ = session.respond(line) }
+  session
+}
+
+// Returns the command that a hint names.
+fn Session.advice(edit self) -> Text {
+  hint = @say("hint")
+  hint.split('`').get(1) else panic("a hint names a command")
+}
+
+test "after a restart, a hint doesn't repeat the steps that you wasted" {
+  var session = visit(11, ["s", "n", "s", "n", "hint", "restart"])
+  expect session.advice() == "kick east"
+}
+
+test "a step that does just what the hinted trip does needn't be undone" {
+  var session = visit(18, ["kick east", each("go B3", "east")])
+  expect session.advice() == "kick east"
+}
+
 test "however you've blundered, doing what the hints say wins" {
   set_time_limit(120s)
   seed = each(0..8)

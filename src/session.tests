@@ -220,19 +220,44 @@ test "a step that does just what the hinted trip does needn't be undone" {
   expect session.advice() == "kick east"
 }
 
+fn Session.blunder(edit self, edit rng: random.Rng, count: Int) {
+  for _ in 0..count {
+    _ = @respond("{["", "k "][rng.below(2)]}{["n", "s", "e", "w"][rng.below(4)]}")
+  }
+}
+
+test "a position keeps its hint, however you reach it and whatever you've taken back" {
+  set_time_limit(120s)
+  seed = each(15..20)
+  var obedient = visit(seed, []), rng = random.new(seed)
+  var wayward = copy obedient
+  while not obedient.is_over() {
+    wayward.blunder(edit rng, 3)
+    _ = wayward.advice()
+    while wayward.game != obedient.game { _ = wayward.respond("undo") }
+
+    turn = obedient.advice()
+    expect wayward.advice() == turn
+
+    // Where a single step does the same, the wayward player types that.
+    _ = obedient.respond(turn)
+    step = Direction.all.first_where(
+      direction => outcome(wayward.game, :move(:walk(:along(direction)))) == obedient.game
+    )
+    _ = wayward.respond(step?.name else turn)
+  }
+}
+
 test "however you've blundered, doing what the hints say wins" {
   set_time_limit(120s)
   seed = each(0..8)
-  puzzle = Puzzle(seed)
-  var session = Session(puzzle.start, puzzle.solution), rng = random.new(seed)
-  for _ in 0..seed * seed * 3 {
-    _ = session.respond("{["", "k "][rng.below(2)]}{["n", "s", "e", "w"][rng.below(4)]}")
-  }
+  var session = visit(seed, []), rng = random.new(seed)
+  session.blunder(edit rng, seed * seed * 3)
 
   for _ in 0..100 {
     if session.is_over() { break }
-    hint = session.respond("hint").text().replace("\n", " ")
-    _ = session.respond(hint.split('`').get(1) else panic("a hint names a command"))
+    turn = session.advice()
+    _ = session.respond(turn)
   }
 
   expect session.game.is_won()

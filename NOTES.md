@@ -29,5 +29,7 @@
   every mark, and with you as `[YOU▼]`.
 - The gate lets you out however deep it's buried, and with any number of keepsakes.
 - The vault only caves in once. Later slides lie on top of it.
-- A hint's search can miss a way to win. It then names the fewest turns to undo for a way it can see.
+- Once a hint has named a turn for a position, that position keeps it, however you get there.
+- A hint's search can miss a way to win, even partway along a hinted trip that you walk by single
+  steps. It then names the fewest turns to undo for a way it can see.
 - The end of input ends the game with exit code 0, and a bad option exits with 2.

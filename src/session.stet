@@ -1,31 +1,30 @@
 // One sitting: a line comes in, and a page goes out.
 import ./chart
 import ./command { Command }
-import ./dune { Slide }
 import ./game { Game, Refusal }
 import ./grid { Direction, Plot }
+import ./hints { Hints }
 import ./narration
 import ./page { Page }
 import ./route { Action, NoRoute }
-import ./solver
 import ./story
 import ./walls { Walls }
 
 // A turn that was taken, with what's needed to take it back.
-data Turn { before: Game, walls: Walls, action: Action, slide: Slide? }
+data Turn { before: Game, walls: Walls }
 
 pub type Session {
   pub readonly game: Game,
   walls: Walls = Walls(),
   turns: List<Turn> = [],
-  known_way: List<Action>,  // It wins from the start, and hints follow it.
+  hints: Hints,
   has_quit: Bool = false,
 }
   // However many turns are taken back, there's the same sand.
   claim every turn in @turns { turn.before.dune.total_sand() == @game.dune.total_sand() }
 
 pub fn Session.new(start: Game, solution: [Action]) -> Session {
-  Session { game: start, known_way: solution }
+  Session { game: start, hints: Hints(start, solution) }
 }
 
 pub fn Session.is_over(self) -> Bool { @has_quit or @game.has_left }
@@ -140,7 +139,7 @@ fn Session.act(edit self, edit page: Page, action: Action) {
     })
   }
 
-  @turns.push(Turn { before, walls: @walls, action, slide })
+  @turns.push(Turn { before, walls: @walls })
   if slide is some(fallen) { @walls.note_slide(fallen, @game.dune) }
 
   if @game.has_left { return narration.tell_ending(edit page, @game) }
@@ -176,27 +175,19 @@ fn Session.take_back(edit self, edit page: Page, count: Size) {
 }
 
 fn Session.hint(edit self, edit page: Page) {
-  kept = @rejoin_known_way()
-  advice = if kept == @turns.size {
-    "`{command.spell(@known_way[kept])}`."
-  } else {
-    "I can't see a way from here. There's one after `undo {@turns.size - kept}`."
+  advice = match @hints.next_turn(@game) {
+    some(action) => "`{command.spell(action)}`."
+    none => "I can't see a way from here. There's one after `undo {@turns_astray()}`."
   }
 
   page.say("Papa would say: {advice}")
 }
 
-// Finds a way to win that keeps as many of the player's turns as it can, and returns how many.
-fn Session.rejoin_known_way(edit self) -> Size {
-  taken = @turns.map(turn => turn.action)
-  var shared = 0
-  while shared < taken.size and taken[shared] == @known_way[shared] { shared += 1 }
-
-  for kept in reverse shared + 1..taken.size + 1 {
-    line = solver.solve(if kept == taken.size { @game } else { @turns[kept].before }) else continue
-    @known_way = taken[..kept] + line.actions
-    return kept
+// Returns the fewest turns to take back before a way to win can be seen.
+fn Session.turns_astray(edit self) -> Int {
+  for kept, turn in reverse @turns {
+    if @hints.next_turn(turn.before) is not none { return @turns.size - kept }
   }
 
-  shared
+  panic("the solution wins from the start")
 }

@@ -3,6 +3,7 @@ import ./boom { Thing }
 import ./fixtures { ramble, staircase }
 import ./grid { Spot, plot_count }
 import ./seeds { Puzzle }
+import ./solver
 
 // The note of each length of slide, and the thing that answers it.
 const chord: [(Str, Thing); 5] = [
@@ -212,7 +213,7 @@ fn Session.advice(edit self) -> Text {
 
 test "after a restart, a hint doesn't repeat the steps that you wasted" {
   var session = visit(11, ["s", "n", "s", "n", "hint", "restart"])
-  expect session.advice() == "kick east"
+  expect session.advice() == "go A4"
 }
 
 test "a step that does just what the hinted trip does needn't be undone" {

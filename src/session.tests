@@ -264,6 +264,12 @@ test "however you've blundered, doing what the hints say wins" {
   expect session.game.is_won()
 }
 
+test "a neighbor's house keeps its name when it's buried again" {
+  var session = visit(11, ["go B2", "kick east", "go B4"])
+  expect session.say("kick north").contains("onto the weavers' (B2).")
+  expect session.say("go B2").contains("over the weavers' (B2).")
+}
+
 test "at any point in a game, every answer fits 80 columns" (seed: Int) {
   var lines: List<Text> = ["", "bag", "help", "dig", "down", "up", "leave", "undo 9", "quit"]
   for direction in Direction.all {

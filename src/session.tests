@@ -270,6 +270,28 @@ test "a neighbor's house keeps its name when it's buried again" {
   expect session.say("go B2").contains("over the weavers' (B2).")
 }
 
+// Returns a trip to the big house or next door, or a kick in any direction.
+fn turn_near_home(edit rng: random.Rng, game: Game) -> Text {
+  if rng.below(4) > 0 { return "kick {Direction.all[rng.below(4)].name}" }
+  room = game.village.big_house + [0, 1, 6, 7][rng.below(4)]
+  "go {grid.name_of(grid.neighbor(room, Direction.all[rng.below(4)]) else room)}"
+}
+
+test "all through a game, a place is only mistaken for your house until it has been bare" (
+  seed: Int,
+) {
+  var session = Session(ramble(seed)[0], []), rng = random.new(seed), uncovered = Set<Plot>()
+  for _ in 0..120 {
+    said = session.say(turn_near_home(edit rng, session.game))
+    for plot, place in session.game.village.places {
+      if session.game.dune.sand[plot] == 0 { uncovered.add(plot) }
+      is_mistaken = place is :aunt | :widow | :weavers and not uncovered.has(plot)
+      name = if is_mistaken { "your house" } else { story.name_of(place) }
+      expect said.count("{name} ({grid.name_of(plot)})") == said.count("({grid.name_of(plot)})")
+    }
+  }
+}
+
 test "at any point in a game, every answer fits 80 columns" (seed: Int) {
   var lines: List<Text> = ["", "bag", "help", "dig", "down", "up", "leave", "undo 9", "quit"]
   for direction in Direction.all {

@@ -24,7 +24,7 @@
 - Undo takes back finds, and the map's marks and walls too. Burying a place again doesn't hide its
   real walls.
 - A slide shows the real walls where it starts, and the roofs that it runs over. A place gets its
-  real name on the map once it has been bare.
+  real name, on the map and in the text, once it has been bare.
 - The tunnel's map marks only what's in its cellars. A preview from a cellar shows the surface, with
   every mark, and with you as `[YOU▼]`.
 - The gate lets you out however deep it's buried, and with any number of keepsakes.

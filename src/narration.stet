@@ -5,10 +5,11 @@ import ./game { Game, Refusal }
 import ./grid { Direction, Plot, Spot }
 import ./page { Page }
 import ./story
+import ./walls { Walls }
 
-// Until it's uncovered, you take any part of the big house for your own.
-fn place_name(game: Game, plot: Plot) -> Text {
-  is_mistaken = game.village.is_in_big_house(plot) and not game.dune.is_bare(plot)
+// Until you've seen it whole, you take any part of the big house for your own.
+fn place_name(game: Game, seen: Walls, plot: Plot) -> Text {
+  is_mistaken = game.village.is_in_big_house(plot) and seen.at(plot) != :whole
   name = story.name_of(if is_mistaken { :home } else { game.village.places[plot] })
   "{name} ({grid.name_of(plot)})"
 }
@@ -55,10 +56,10 @@ pub fn list_slopes(edit page: Page, game: Game, plot: Plot) {
   }
 }
 
-pub fn tell_slide(edit page: Page, after: Game, slide: Slide) {
+pub fn tell_slide(edit page: Page, after: Game, seen: Walls, slide: Slide) {
   note = boom.note_of(slide.length)
   page.say(
-    "You kick, and {slide.amount} sand slides {slide.length.with_noun("plot", "plots")}, onto {place_name(after, slide.to)}."
+    "You kick, and {slide.amount} sand slides {slide.length.with_noun("plot", "plots")}, onto {place_name(after, seen, slide.to)}."
   )
   page.quote("    {story.sound_of(note)}    ({note.letter}, {note.hertz} Hz)", :orange)
   if slide.falls_through {
@@ -88,14 +89,14 @@ pub fn tell_finds(edit page: Page, before: Game, after: Game) {
 }
 
 // Says where you are, and what you could do there.
-pub fn tell_surroundings(edit page: Page, game: Game) {
+pub fn tell_surroundings(edit page: Page, game: Game, seen: Walls) {
   plot = game.at.plot
   if game.at.is_below {
     page.say(story.inside(game.village.cellar_under(plot) else panic("only cellars are below")))
   } else if game.dune.is_bare(plot) {
-    page.say("You are in {place_name(game, plot)}, on the bare floor.")
+    page.say("You are in {place_name(game, seen, plot)}, on the bare floor.")
   } else {
-    page.say("You are on {game.dune.sand[plot]} sand, over {place_name(game, plot)}.")
+    page.say("You are on {game.dune.sand[plot]} sand, over {place_name(game, seen, plot)}.")
   }
 
   if not game.at.is_below {

@@ -116,7 +116,7 @@ fn Session.obey(edit self, edit page: Page, typed: Command) {
 fn Session.look(self, edit page: Page) {
   chart.draw(edit page, @game, @walls)
   narration.tell_supplies(edit page, @game)
-  narration.tell_surroundings(edit page, @game)
+  narration.tell_surroundings(edit page, @game, @walls)
 }
 
 fn Session.preview(self, edit page: Page, plot: Plot, direction: Direction) {
@@ -152,12 +152,12 @@ fn Session.act(edit self, edit page: Page, action: Action) {
   )
   narration.tell_supplies(edit page, @game)
   if slide is some(fallen) {
-    narration.tell_slide(edit page, @game, fallen)
+    narration.tell_slide(edit page, @game, @walls, fallen)
     if before.answer_to(fallen) is some(thing) { narration.tell_tremor(edit page, @game, thing) }
   }
 
   narration.tell_finds(edit page, before, @game)
-  narration.tell_surroundings(edit page, @game)
+  narration.tell_surroundings(edit page, @game, @walls)
 }
 
 fn Session.take_back(edit self, edit page: Page, count: Size) {

@@ -56,6 +56,17 @@ test "real walls replace the crayon from the roof down" {
   expect not panel(map, "A2").contains("┌")
 }
 
+test "nothing is left of the big house once its four plots are uncovered" {
+  var dune = copy staircase().dune, seen = Walls()
+  for name in ["B1", "C1", "B2", "C2"] {
+    slide = dune.kick(fixtures.plot(name), :east)
+    seen.note_slide(slide, dune)
+  }
+
+  between_b_and_c = picture(staircase(), seen).lines()[1..11].map(line => line.char_list()[27])
+  expect between_b_and_c == List.filled(10, ' ')
+}
+
 test "every real name fits its panel" (place: Place) {
   expect story.name_of(place).trim_prefix("the ").size <= panel_width
 }

@@ -67,6 +67,26 @@ test "nothing is left of the big house once its four plots are uncovered" {
   expect between_b_and_c == List.filled(10, ' ')
 }
 
+test "where real walls have been seen, no crayon is left on them or beside them" (seed: Int) {
+  game = random_game(seed)
+  var dune = copy game.dune, seen = Walls(), rng = random.new(seed)
+  for _ in 0..rng.below(200) {
+    slide = dune.kick(rng.below(plot_count), Direction.all[rng.below(4)]) catch _ { continue }
+    seen.note_slide(slide, dune)
+  }
+
+  lines = picture(game, seen).lines().map(line => "{line}{" ".repeat(80)}".char_list())
+  for plot, place in game.village.places {
+    if plot == game.at.plot or plot == game.viper { continue }
+    var real = art.drawing(walls.drawing_of(place))[..seen.at(plot).rows].map(row => row.text)
+    if seen.at(plot) == :whole { real.push(story.name_of(place).trim_prefix("the ")) }
+    for y, row in real {
+      with_gaps = lines[1 + plot / 6 * 5 + y][1 + plot % 6 * 13..][..14]
+      expect with_gaps.map(char => "{char}").join("").trim() == row.trim()
+    }
+  }
+}
+
 test "every real name fits its panel" (place: Place) {
   expect story.name_of(place).trim_prefix("the ").size <= panel_width
 }

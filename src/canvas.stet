@@ -12,7 +12,7 @@ data Mark { char: Char = ' ', ink: Ink = :plain }
 pub type Canvas { marks: List<List<Mark>> }
 
 pub fn Canvas.new() -> Canvas {
-  blank_row = List.filled(page.width, Mark {})
+  blank_row = List.filled(margin + grid.columns * stride, Mark {})
   var canvas = Canvas { marks: List.filled(1 + grid.rows * panel_height, blank_row) }
   for column in 0..grid.columns {
     canvas.write(margin + column * stride + 5, 0, grid.column_name(column), :bold)
@@ -39,8 +39,9 @@ pub fn Canvas.center(edit self, plot: Plot, y: Int, text: Str, ink: Ink) {
   @put(plot, (panel_width - text.char_count()) / 2, y, text, ink)
 }
 
+// Clears the gap on each side too, since a picture can run across it.
 pub fn Canvas.erase(edit self, plot: Plot, y: Int) {
-  @put(plot, 0, y, " ".repeat(panel_width), :plain)
+  @put(plot, -1, y, " ".repeat(panel_width + 2), :plain)
 }
 
 // Centers the text on an erased row, so that it can't be mistaken for part of a picture.

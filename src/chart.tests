@@ -44,6 +44,10 @@ test "every village's map fits the page" (seed: Int) {
   expect map.lines().all(line => line.char_count() <= page.width)
 }
 
+test "the child in the big house has a label" {
+  expect panel(picture(staircase()), "C2").upper_ascii().contains(" ME")
+}
+
 test "real walls replace the crayon from the roof down" {
   var game = staircase(), seen = Walls()
   expect not picture(game).contains("┌")

@@ -48,6 +48,21 @@ test "the child in the big house has a label" {
   expect panel(picture(staircase()), "C2").upper_ascii().contains(" ME")
 }
 
+test "every stroke of crayon shows at first, unless you or the viper stand on it" (seed: Int) {
+  game = random_game(seed)
+  var canvas = Canvas(), page = Page()
+  draw_crayon(edit canvas, game.village)
+  canvas.print(edit page)
+  (crayon, map) = (page.text(), picture(game))
+  for plot in 0..plot_count {
+    if plot == game.at.plot or plot == game.viper { continue }
+    shown = panel(map, grid.name_of(plot)).lines()
+    for y, row in panel(crayon, grid.name_of(plot)).lines() {
+      if not row.is_blank() { expect shown[y].trim_end() == row.trim_end() }
+    }
+  }
+}
+
 test "real walls replace the crayon from the roof down" {
   var game = staircase(), seen = Walls()
   expect not picture(game).contains("┌")

@@ -1,4 +1,5 @@
 // The pictures in drawings.txt. Each begins with "= ", its name, and an ink for each of its rows.
+// The big house's fifth row is blank, because the map prints heights there.
 import ./page { Ink, Span }
 
 const source: [u8] = embed "drawings.txt"

@@ -53,7 +53,7 @@ test "every stroke of crayon shows at first, unless you or the viper stand on it
   var canvas = Canvas(), page = Page()
   draw_crayon(edit canvas, game.village)
   canvas.print(edit page)
-  (crayon, map) = (page.text(), picture(game))
+  (crayon, map) = (page.text() + "\n", picture(game))
   for plot in 0..plot_count {
     if plot == game.at.plot or plot == game.viper { continue }
     shown = panel(map, grid.name_of(plot)).lines()

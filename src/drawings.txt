@@ -1,14 +1,13 @@
-= big_house red red red red orange orange purple orange red red
+= big_house red red red red orange orange purple orange red
           ,/\.   S s
       ,-'/ // '-.|#|
   ,-'/ // / // / '-.
 </_/_//_/_//_/_//_/_\>
- |                   |
+
  | [+]  MY HOWSE [+] |
- | zZz       ,--.    |
+ | zZz       ,--. ME |
  | o--<-<    | o|  O |
  |_PAPA______|__|_/^\|
-                   ME
 = gate orange orange orange red
    ,-~~-.
   ||    ||

@@ -14,6 +14,12 @@ test "the game ends at quit, or at the end of its input" with scenarios {
   expect ended.exit_code == 0 and ended.stdout.starts_with("THE HOUSE UNDER THE DUNE   (village 6)")
 }
 
+test "village 6's welcome doesn't suggest a kick that's too gentle" with scenarios {
+  played = run("--seed 6", "kick east\n").stdout
+  expect played.contains("That slope is too gentle.")
+  expect not played.contains("`kick east`")
+}
+
 test "a line that isn't text is only a mistyped command" with scenarios {
   expect run("--seed 6", [0xff, 0, '\n']).stdout.contains("That isn't a command.")
 }

@@ -128,6 +128,18 @@ test "all through a game, the bag and your surroundings tell the truth about eac
   }
 }
 
+test "in any village, each command that the welcome suggests works" (seed: Int) {
+  start = Session(ramble(seed)[0], [])
+  pieces = start.welcome(seed).text().replace("\n", " ").split('`').map(piece => "{piece}")
+  can_kick = Direction.all.any(way => start.game.dune.can_slide(start.game.at.plot, way))
+  expect pieces.has("help") and pieces.any(piece => piece.starts_with("kick")) == can_kick
+  for i in 1..pieces.size by 2 {
+    var session = copy start
+    reply = session.respond(pieces[i]).text()
+    expect reply.contains("[YOU]") or reply == command.help
+  }
+}
+
 test "a keepsake tells its story when it's found, and again from the bag" {
   expect answer(["e", "k e"]).contains("the school bell, and why there are two suns")
   expect answer(["e", "k e", "bag"]).contains("Miss Amal")

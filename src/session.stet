@@ -35,7 +35,14 @@ pub fn Session.welcome(self, seed: Int) -> Page {
   page.say(story.opening)
   page.skip_line()
   @look(edit page)
-  page.say("Try `preview east`, `kick east` or `go B2`. `help` explains the rest.")
+  tip = match Direction.all.last_where(
+    direction => @game.dune.can_slide(@game.at.plot, direction)
+  ) {
+    some(slope) => "`preview {slope.name}`, `kick {slope.name}` or `go B2`"
+    none => "`go B2`, and look for a plot with an arrow"
+  }
+
+  page.say("Try {tip}. `help` explains the rest.")
   page
 }
 

@@ -194,6 +194,10 @@ test "undo takes back a whole trip, and restart takes back everything" {
   expect answer([each("undo", "restart")]) == "There's nothing to take back."
 }
 
+test "`undo 0` is a slip, like `undo -1`, and doesn't deny that there are turns" {
+  expect answer(["k e", each("undo -1", "undo 0")]) == "That isn't a command. `help` lists them."
+}
+
 test "running dry says so, and can be undone" {
   var lines = List<Str>()
   for _ in 0..20 { lines.extend(["e", "w"]) }

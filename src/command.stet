@@ -2,6 +2,8 @@
 import ./grid { Direction, Plot, Spot }
 import ./route { Action }
 
+pub type TurnCount = Size where it >= 1
+
 pub type Command =
   | act(Action)
   | list_slopes(Plot?)  // With no plot, it's the one that you're on.
@@ -9,7 +11,7 @@ pub type Command =
   | look
   | bag
   | hint
-  | undo(Size)
+  | undo(TurnCount)
   | restart
   | help
   | quit

@@ -46,7 +46,7 @@ pub fn parse(line: Str) -> Command? {
     ["bag" | "b" | "inventory" | "i"] => :bag
     ["hint"] => :hint
     ["undo" | "z"] => :undo(1)
-    ["undo" | "z", count] => :undo(try Size.of(try count.to_int()))
+    ["undo" | "z", count] => :undo(try TurnCount.of(try count.to_int()))
     ["restart"] => :restart
     ["help" | "h" | "?"] => :help
     ["quit" | "q" | "exit"] => :quit

@@ -168,7 +168,7 @@ fn Session.act(edit self, edit page: Page, action: Action) {
 }
 
 fn Session.take_back(edit self, edit page: Page, count: Size) {
-  if count == 0 or @turns.is_empty() { return page.say("There's nothing to take back.") }
+  if @turns.is_empty() { return page.say("There's nothing to take back.") }
   if count > @turns.size {
     return page.say("You have only taken {@turns.size.with_noun("turn", "turns")}.")
   }

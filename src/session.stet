@@ -93,6 +93,9 @@ pub fn Session.respond(edit self, line: Str) -> Page {
   // Nothing that you type loses a find, unless you ask to go back.
   claim command.parse(line) is some(:undo(_) | :restart) or @game.keeps_finds_of(old @game)
 
+  // Nothing is saved, so only quitting or walking out may end a sitting.
+  claim @is_over() == (old @has_quit or command.parse(line) is some(:quit) or @game.has_left)
+
   var page = Page()
   match command.parse(line) {
     some(typed) => @obey(edit page, typed)

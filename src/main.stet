@@ -16,6 +16,9 @@ Options is cli.Cli { seed as "--seed N" }
 const random_seeds = 100_000
 
 fn play(seed: Int) {
+  // The village that's played is the one whose solution was replayed.
+  claim before Session.new(start, solution) { start.is_fresh() and seeds.wins(start, solution) }
+
   palette = terminal.palette(:output)
   puzzle = Puzzle(seed)
   var session = Session(puzzle.start, puzzle.solution)

@@ -24,6 +24,8 @@ pub type Session {
   claim every turn in @turns { turn.before.dune.total_sand() == @game.dune.total_sand() }
 
 pub fn Session.new(start: Game, solution: [Action]) -> Session {
+  claim result.game == start and result.turns.is_empty() and not result.has_quit
+
   Session { game: start, hints: Hints(start, solution) }
 }
 

@@ -36,7 +36,7 @@ fn Line.trip(self, routes: Routes, spot: Spot) -> Line? {
 fn walk_out(line: Line) -> Line? {
   if not line.game.has_every_keepsake() { return none }
   var out = try line.trip(Routes(line.game), Spot { plot: line.game.village.gate })
-  _ = out.game.play(:leave) catch _ { return none }
+  _ = out.game.play(:leave) catch _ { panic("leaving is free at the gate") }
   out.actions.push(:move(:leave))
   out
 }
@@ -65,7 +65,7 @@ fn next_lines(line: Line) -> List<Line> {
   lines
 }
 
-// Of games that differ only in their water, this keeps the best.
+// Of games that differ only in their water or their viper, this keeps the best.
 fn most_promising(take lines: List<Line>) -> List<Line> {
   lines.sort_by_int(line => -promise(line.game))
   var kept = List<Line>()

@@ -26,6 +26,12 @@ test "a line that isn't text is only a mistyped command" with scenarios {
 
 test "a seed has to be a number" with scenarios { expect run("--seed sand", "").exit_code == 2 }
 
+test "with no seed, a village is chosen at random" with scenarios {
+  set_time_limit(120s)
+  played = run("", "")
+  expect played.exit_code == 0 and played.stdout.starts_with("THE HOUSE UNDER THE DUNE   (village ")
+}
+
 // This game was played by hand. It also notices a change to the village that a seed gives.
 test "village 11 can be played to its best ending" with scenarios {
   listening = "k e,e,k e,e,k e,c3,k n,c4,p e,k e"

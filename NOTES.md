@@ -5,6 +5,9 @@
   wedged until its own note has sounded, even on a bare floor.
 - "Every seeded village lets you recover everything" is read as a promise about the start. A wrong
   order of slides can spoil a village, so turns can be taken back.
+- Should a slide that breaks the vault keep pouring? It carries just what it would have if the roof
+  had held, so its ends needn't finish level, though `help` says that they do. In village 14, `go A2`
+  and `kick east` leave heights of 18 and 14. Pouring on could change a seed's village.
 
 ## Rules that must always hold
 1. Sand is never created or lost.
@@ -19,7 +22,9 @@
 - A village is only offered if the solver's way takes at least 7 kicks, finds the cistern, and ends
   with 30 sips or more. Changing the solver or a cost can therefore change a seed's village.
 - Things are picked up without a command, even in the middle of a trip.
-- A trip by `go` is one turn, and isn't begun unless the water will cover it.
+- A trip by `go` is one turn, and isn't begun unless the water will cover it. It never goes out of
+  its way to refill at the cistern.
+- The map only draws an arrow down a steep slope that has sand to slide.
 - Running dry doesn't end the program, so that turns can still be taken back.
 - Undo takes back finds, and the map's marks and walls too. Burying a place again doesn't hide its
   real walls.
@@ -32,4 +37,5 @@
 - Once a hint has named a turn for a position, that position keeps it, however you get there.
 - A hint's search can miss a way to win, even partway along a hinted trip that you walk by single
   steps. It then names the fewest turns to undo for a way it can see.
-- The end of input ends the game with exit code 0, and a bad option exits with 2.
+- The end of input ends the game with exit code 0, and a bad option exits with 2. Input that can't
+  be read exits with 1, and output that can't be written with 101, or 141 for a closed pipe.

@@ -32,7 +32,8 @@ In village 11, try `preview east`, `kick east`, `go B1` and `kick east`. `help` 
 - *Slides* (src/dune.stet). Every steep slope with sand on it can slide, and no other. A slide runs
   straight in the direction kicked, never uphill, until the ground rises or the village ends. It
   pours until the floor is bare or the two ends are within 1 of level, and the heap never ends up
-  the higher one. The first to land on the cracked vault falls through it, and no other does.
+  the higher one. The first to land on the cracked vault falls through it, and no other does. That
+  slide carries just what it would have if the roof had held, so its ends needn't finish level.
 - *Kicks.* A kick leaves the game's dune changed by just the slide that the preview works out. No
   other move shifts any sand. Putting the preview into words and onto the map is only tested.
 - *Notes* (src/boom.stet). Each length of slide has one note, and a longer slide has a lower one.
@@ -44,24 +45,26 @@ In village 11, try `preview east`, `kick east`, `go B1` and `kick east`. `help` 
   that it doesn't cross itself, which is only tested.
 - *Finds.* A thing comes loose at its own length of slide, and at no other time. It's found as soon
   as it's loose and you're on its bare floor or in its cellar, and never otherwise. Only `undo` or
-  `restart` can take a find away.
+  `restart` can take a find away. Which length goes with which thing is only tested.
 - *Trips* (src/route.stet). A trip moves no sand and shakes nothing loose, and one that's refused
   changes nothing. That it arrives, takes the cheapest way, and is only refused for want of a way or
   of water, is only tested.
 - *What's free* (src/session.stet). A preview, a hint, a line that isn't a command, a refused turn,
   and any other command but a turn, `undo` or `restart`, all leave the game, the walls that you've
   seen and the turns to undo as they were. `undo` and `restart` bring back exactly the game and the
-  walls from before those turns. Which command a line is read as is only tested.
+  walls from before those turns. No command ends the game but `quit`, or `leave` at the gate. Which
+  command a line is read as is only tested.
 
 **Checked on every start:** before you see a village, a solution is replayed under the real rules,
-and has to walk out with all four keepsakes, having found the cistern. It's proved that no village
-skips this check, and that it starts from a new game with 60 sips. The replay's own loop is only
+and has to walk out with all four keepsakes, having found the cistern. It's proved that the game
+you're given passes this check, and is a new game with 60 sips. The replay's own loop is only
 tested, and so is that the search for such a village ends. The compiler checks that the search can't
 read the clock, the system's random numbers or anything else but its seed.
 
 **Only tested,** besides what's named above:
 - At many points of random games, above ground and below: the marks, heights, slopes and previews on
-  the map, what's said of slides, tremors and things, and that every line fits 80 columns.
-- On random seeds: how a village is laid out, and that its things hide apart.
-- On chosen villages: that following hints wins, that the solution leaves 30 sips to spare, that a
-  seed keeps its village, how real walls replace the crayon, and the rest of what's drawn or said.
+  the map, what's said of slides, tremors, places and things, and that every line fits 80 columns.
+- On random seeds: how a village is laid out, that its things hide apart, how real walls replace the
+  crayon, and that the commands which the welcome suggests work.
+- On chosen villages: that following hints wins, that a position keeps its hint, that the solution
+  leaves 30 sips to spare, that a seed keeps its village, and the rest of what's drawn or said.

@@ -82,7 +82,8 @@ pub fn Dune.preview(self, from: Plot, direction: Direction) -> Slide {
     @height(result.to) + result.amount <= @height(from) - result.amount
   }
 
-  // It pours until the floor is bare, or the two ends are within 1 of level.
+  // It pours until the floor is bare, or the two ends are within 1 of level. Sand that falls
+  // through the roof is counted here as if it had made a heap.
   claim if succeeds and result.amount < @sand[from] {
     (@height(from) - result.amount) - (@height(result.to) + result.amount) <= 1
   }

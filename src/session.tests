@@ -237,6 +237,11 @@ test "a step that does just what the hinted trip does needn't be undone" {
   expect session.advice() == "kick east"
 }
 
+test "partway along a hinted trip, the hint is to finish it" {
+  var session = visit(22, ["kick east", each("look", "south")])
+  expect session.advice() == "go C2"
+}
+
 fn Session.blunder(edit self, edit rng: random.Rng, count: Int) {
   for _ in 0..count {
     _ = @respond("{["", "k "][rng.below(2)]}{["n", "s", "e", "w"][rng.below(4)]}")

@@ -248,9 +248,21 @@ fn Session.blunder(edit self, edit rng: random.Rng, count: Int) {
   }
 }
 
+// Takes single steps while a trip could still end in this game, and expects no hint to undo one.
+fn Session.walk_toward(edit self, goal: Game) {
+  for step in ["north", "south", "east", "west", "down", "up"] {
+    var next = copy self
+    _ = next.respond(step)
+    if next.game == @game or outcome(next.game, :go(goal.at)) != goal { continue }
+    expect not next.advice().starts_with("undo")
+    self = next
+    return @walk_toward(goal)
+  }
+}
+
 test "a position keeps its hint, however you reach it and whatever you've taken back" {
   set_time_limit(120s)
-  seed = each(15..20)
+  seed = each(15..23)
   var obedient = visit(seed, []), rng = random.new(seed)
   var wayward = copy obedient
   while not obedient.is_over() {
@@ -261,12 +273,9 @@ test "a position keeps its hint, however you reach it and whatever you've taken 
     turn = obedient.advice()
     expect wayward.advice() == turn
 
-    // Where a single step does the same, the wayward player types that.
     _ = obedient.respond(turn)
-    step = Direction.all.first_where(
-      direction => outcome(wayward.game, :move(:walk(:along(direction)))) == obedient.game
-    )
-    _ = wayward.respond(step?.name else turn)
+    wayward.walk_toward(obedient.game)
+    if wayward.game != obedient.game { _ = wayward.respond(turn) }
   }
 }
 

@@ -35,7 +35,6 @@
 - The gate lets you out however deep it's buried, and with any number of keepsakes.
 - The vault only caves in once. Later slides lie on top of it.
 - Once a hint has named a turn for a position, that position keeps it, however you get there.
-- A hint's search can miss a way to win, even partway along a hinted trip that you walk by single
-  steps. It then names the fewest turns to undo for a way it can see.
+- A hint's search can miss a way to win. It then names the fewest turns to undo for a way it can see.
 - The end of input ends the game with exit code 0, and a bad option exits with 2. Input that can't
   be read exits with 1, and output that can't be written with 101, or 141 for a closed pipe.

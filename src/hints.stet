@@ -1,7 +1,8 @@
 // What to do next. The solver can lose sight of a way that it found a turn ago, so every position
 // along a way is remembered, and keeps its hint however the player comes to it.
 import ./game { Game }
-import ./route { Action }
+import ./grid { Spot, plot_count }
+import ./route { Action, Routes }
 import ./solver
 
 // Each of these turns wins, or leads to another of these positions.
@@ -15,8 +16,21 @@ pub fn Hints.new(start: Game, solution: [Action]) -> Hints {
 
 // Returns none if no way to win can be seen.
 pub fn Hints.next_turn(edit self, game: Game) -> Action? {
-  if not @next_turns.has(game) { @remember(game, (try solver.solve(game)).actions) }
+  if not @next_turns.has(game) { @remember(game, try @find_way(game)) }
   @next_turns.get(game)
+}
+
+// Returns a trip to a remembered position if there is one, and otherwise a whole new way to win.
+fn Hints.find_way(self, game: Game) -> List<Action>? {
+  routes = Routes(game)
+  for plot in 0..plot_count {
+    for spot in [Spot { plot }, Spot { plot, is_below: true }] {
+      there = routes.travel(game, spot) catch _ { continue }
+      if @next_turns.has(there) { return [:go(spot)] }
+    }
+  }
+
+  solver.solve(game)?.actions
 }
 
 fn Hints.remember(edit self, start: Game, way: [Action]) {

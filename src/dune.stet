@@ -1,5 +1,5 @@
-// The sand, and how it slides. No other module can change a dune's sand.
-import ./grid { Direction, Plot, plot_count }
+// The sand, and how it slides and is dug. No other module can change a dune's sand.
+import ./grid { Direction, Plot, Spot, plot_count }
 
 // A slope is steep if it drops at least this far from one plot to the next.
 pub const steep_drop = 2
@@ -20,8 +20,10 @@ pub type Dune {
   pub readonly sand: [Size; plot_count],
   // The first slide to land here breaks a cellar's roof, and its sand falls in and plugs the hole.
   pub readonly cracked_roof: Plot,
+  pub readonly has_caved_in: Bool = false,  // This stays true when the sand has been hauled out.
   pub readonly fallen_sand: Size = 0,
 }
+  claim @has_caved_in or @fallen_sand == 0
 
 pub fn Dune.new(floor: [u8; plot_count], sand: [Size; plot_count], cracked_roof: Plot) -> Dune {
   Dune { floor, sand, cracked_roof }
@@ -29,7 +31,7 @@ pub fn Dune.new(floor: [u8; plot_count], sand: [Size; plot_count], cracked_roof:
 
 pub spec fn Dune.total_sand(self) -> Int { @sand.sum() + @fallen_sand }
 
-pub fn Dune.has_caved_in(self) -> Bool { @fallen_sand > 0 }
+pub fn Dune.is_vault_blocked(self) -> Bool { @fallen_sand > 0 }
 
 pub fn Dune.height(self, plot: Plot) -> Int {
   claim result == @floor[plot] + @sand[plot]
@@ -89,7 +91,7 @@ pub fn Dune.preview(self, from: Plot, direction: Direction) -> Slide {
   }
 
   claim if succeeds {
-    result.falls_through == (result.to == @cracked_roof and @fallen_sand == 0)
+    result.falls_through == (result.to == @cracked_roof and not @has_caved_in)
   }
 
   if @is_bare(from) { fail NoSlide.no_sand }
@@ -99,7 +101,7 @@ pub fn Dune.preview(self, from: Plot, direction: Direction) -> Slide {
   while grid.neighbor(to, direction) is some(next) and @height(next) <= @height(to) { to = next }
 
   amount = min(@sand[from], (@height(from) - @height(to)) / 2)
-  falls_through = to == @cracked_roof and not @has_caved_in()
+  falls_through = to == @cracked_roof and not @has_caved_in
   Slide { from, to, length: grid.distance(from, to), amount, falls_through }
 }
 
@@ -108,6 +110,7 @@ pub spec fn Dune.has_slid(self, before: Dune, slide: Slide) -> Bool {
   landed = if slide.falls_through { 0 } else { slide.amount }
   @floor == before.floor
     and @cracked_roof == before.cracked_roof
+    and @has_caved_in == (before.has_caved_in or slide.falls_through)
     and @sand[slide.from] == before.sand[slide.from] - slide.amount
     and @sand[slide.to] == before.sand[slide.to] + landed
     and @fallen_sand == before.fallen_sand + slide.amount - landed
@@ -127,7 +130,13 @@ pub fn Dune.kick(edit self, from: Plot, direction: Direction) -> Slide {
 
   slide = @preview(from, direction)
   @sand[from] -= slide.amount
-  if slide.falls_through { @fallen_sand += slide.amount } else { @sand[slide.to] += slide.amount }
+  if slide.falls_through {
+    @has_caved_in = true
+    @fallen_sand += slide.amount
+  } else {
+    @sand[slide.to] += slide.amount
+  }
+
   slide
 }
 
@@ -136,4 +145,86 @@ pub fn Dune.can_slide(self, from: Plot, direction: Direction) -> Bool {
 
   _ = @preview(from, direction) catch _ { return false }
   true
+}
+
+pub type Shovelfuls = Int where it >= 1
+
+// A dig from below ground is a haul, from the vault to the plot above it.
+pub data Dig { from: Spot, to: Plot, amount: Shovelfuls }
+
+pub type NoDig = off_the_edge | no_sand | only(Size) | too_high
+
+// Below ground, there's only the sand that has fallen into the vault.
+pub fn Dune.sand_at(self, spot: Spot) -> Size {
+  if not spot.is_below { return @sand[spot.plot] }
+  if spot.plot == @cracked_roof { @fallen_sand } else { 0 }
+}
+
+// Why a dig is refused, if it is, as README.md gives the rule. It's for claims, so it mustn't use
+// `sand_at` or `steep_drop`.
+pub spec fn Dune.objection(self, at: Spot, direction: Direction, count: Shovelfuls) -> NoDig? {
+  next = grid.neighbor(at.plot, direction) else {
+    return if at.is_below { :no_sand } else { :off_the_edge }
+  }
+
+  if at.is_below and next != @cracked_roof { return :no_sand }
+  there = if at.is_below { @fallen_sand } else { @sand[at.plot] }
+  if there == 0 { return :no_sand }
+  if there < count { return :only(there) }
+  is_too_high = any thrown in 0..count { @height(next) + thrown >= @height(at.plot) - thrown + 2 }
+
+  if is_too_high and not at.is_below { :too_high } else { none }
+}
+
+// Works out what a dig would do. Below ground, any cellar that lies next to the vault is joined to
+// it, since the tunnel is too short to double back.
+pub fn Dune.preview_dig(self, at: Spot, direction: Direction, count: Shovelfuls) -> Dig {
+  claim if @objection(at, direction, count) is some(reason) { fails reason } else { succeeds }
+  claim if succeeds {
+    result.amount == count
+      and grid.is_ahead(at.plot, direction, 1, result.to)
+      and result.from == if at.is_below { Spot { plot: @cracked_roof, is_below: true } } else { at }
+  }
+
+  to = grid.neighbor(at.plot, direction) else {
+    fail if at.is_below { NoDig.no_sand } else { NoDig.off_the_edge }
+  }
+
+  from = if at.is_below { Spot { plot: to, is_below: true } } else { at }
+  depth = @sand_at(from)
+  if depth == 0 { fail NoDig.no_sand }
+  if depth < count { fail NoDig.only(depth) }
+
+  // The last shovelful is the highest, since each before it lowers one plot and raises the other.
+  last_rise = @height(to) - @height(at.plot) + 2 * (count - 1)
+  if not at.is_below and last_rise >= steep_drop { fail NoDig.too_high }
+  Dig { from, to, amount: count }
+}
+
+// Whether the dig's sand has gone from its start to its landing, and nothing else has changed.
+pub spec fn Dune.has_dug(self, before: Dune, dig: Dig) -> Bool {
+  @floor == before.floor
+    and @cracked_roof == before.cracked_roof
+    and @has_caved_in == before.has_caved_in
+    and @fallen_sand == before.fallen_sand - (if dig.from.is_below { dig.amount } else { 0 })
+    and every plot: Plot {
+      gained = if plot == dig.to { dig.amount } else { 0 }
+      lost = if dig.from == Spot { plot } { dig.amount } else { 0 }
+      @sand[plot] == before.sand[plot] + gained - lost
+    }
+}
+
+pub fn Dune.dig(edit self, at: Spot, direction: Direction, count: Shovelfuls) -> Dig {
+  claim @total_sand() == (old self).total_sand()
+  claim succeeds == ((old self).objection(at, direction, count) is none)
+  claim if fails { self == old self }
+
+  // The sand goes just where the preview said, and no other sand moves.
+  claim if succeeds { result == (old self).preview_dig(at, direction, count) }
+  claim if succeeds { @has_dug(old self, result) }
+
+  dig = @preview_dig(at, direction, count)
+  if dig.from.is_below { @fallen_sand -= dig.amount } else { @sand[dig.from.plot] -= dig.amount }
+  @sand[dig.to] += dig.amount
+  dig
 }

@@ -44,7 +44,7 @@ test "the first slide to land on the cracked roof falls through it, and the next
 
 test "a slide that runs over the cracked roof leaves it whole" {
   var dune = strip([9, 6, 0, 9, 9, 9], [2, 1, 1, 0, 0, 0], cracked_roof: 1)
-  expect not dune.kick(0, :east).falls_through and not dune.has_caved_in()
+  expect not dune.kick(0, :east).falls_through and not dune.has_caved_in
 }
 
 type Level = u8 where it <= 6
@@ -71,4 +71,57 @@ test "a kick agrees with pouring grain by grain" (floors: [Level; 6], depths: [L
   }
 
   expect dune.sand[..6] == sand[..]
+}
+
+fn top(plot: Plot) -> Spot { Spot { plot } }
+fn cellar(plot: Plot) -> Spot { Spot { plot, is_below: true } }
+
+test "a dig throws sand onto the next plot, and the cracked roof holds it" {
+  var dune = strip([9, 0, 0, 0, 0, 0], [3, 1, 0, 0, 0, 0], cracked_roof: 1)
+  expect dune.dig(top(0), :east, 2) == Dig { from: top(0), to: 1, amount: 2 }
+  expect dune.sand[..3] == [1, 3, 0] and not dune.has_caved_in
+}
+
+test "a dig is refused for the first reason that applies" {
+  dune = strip([0, 0, 9, 0, 0, 0], [0, 2, 0, 0, 0, 0])
+  expect dune.preview_dig(top(0), :west, 1) fails :off_the_edge
+  expect dune.preview_dig(top(0), :east, 1) fails :no_sand
+  expect dune.preview_dig(top(1), :east, each(3, Int.max_value())) fails :only(2)
+  expect dune.preview_dig(top(1), :east, 2) fails :too_high
+  expect dune.preview_dig(cellar(1), each(Direction.all), 1) fails :no_sand
+}
+
+test "fallen sand is hauled up from either side, and the vault never caves in again" {
+  var dune = strip([9, 6, 0, 0, 9, 9], [3, 0, 1, 0, 0, 0], cracked_roof: 3)
+  expect dune.kick(0, :east).falls_through
+  expect dune.preview_dig(cellar(2), :east, 4) fails :only(3)
+  expect dune.preview_dig(cellar(2), :west, 1) fails :no_sand
+  expect dune.dig(cellar(2), :east, 2) == Dig { from: cellar(3), to: 3, amount: 2 }
+  expect dune.is_vault_blocked()
+  _ = dune.dig(cellar(4), :west, 1)
+  expect dune.sand[..5] == [0, 0, 1, 3, 0] and not dune.is_vault_blocked()
+
+  _ = dune.dig(top(3), :west, 2)
+  expect dune.kick(2, :east) == Slide { from: 2, to: 3, length: 1, amount: 1 }
+  expect dune.sand[3] == 2 and not dune.is_vault_blocked()
+}
+
+test "a dig agrees with throwing one shovelful at a time" (floors: [Level; 2], depths: [Level; 2]) {
+  before = strip([floors[0], floors[1], 0, 0, 0, 0], [depths[0], depths[1], 0, 0, 0, 0])
+  count = each(1..8)
+  var dune = copy before
+  _ = dune.dig(top(0), :east, count) catch _ {}
+
+  var here = Int(depths[0]), there = Int(depths[1])
+  for _ in 0..count {
+    if here == 0 or floors[1] + there >= floors[0] + here + 2 {
+      expect dune == before
+      return
+    }
+
+    here -= 1
+    there += 1
+  }
+
+  expect dune.sand[0] == here and dune.sand[1] == there
 }

@@ -65,7 +65,7 @@ test "rambles get to marks in cellars, cave-ins, finds and a dry flask" {
   games = List.filled_by(20, seed => ramble(seed)).flat_map(games => games)
   expect games.any(game => game.at.is_below and game.progress(:shovel) == :heard)
   expect games.any(game => game.at.is_below and game.progress(:teacups) == :heard)
-  expect games.any(game => game.at.is_below and game.dune.has_caved_in())
+  expect games.any(game => game.at.is_below and game.dune.has_caved_in)
   expect games.any(game => game.progress(:cistern) == :found)
   expect games.any(game => game.water == 0)
 }

@@ -97,7 +97,7 @@ pub fn Game.step(self, from: Spot, way: Way) -> Step {
     :along(direction) if from.is_below => {
       plot = grid.neighbor(from.plot, direction) else fail Refusal.wall
       if not @village.tunnel_joins(from.plot, plot) { fail Refusal.wall }
-      if plot == @dune.cracked_roof and @dune.has_caved_in() { fail Refusal.caved_in }
+      if plot == @dune.cracked_roof and @dune.is_vault_blocked() { fail Refusal.caved_in }
       Step { to: Spot { plot, is_below: true } }
     }
     :along(direction) => {

@@ -38,6 +38,14 @@ test "the tunnel runs from yard to yard, past the cistern and under your home" (
   expect village.cellar_under(village.hiding_place(:shovel).plot) == :home
 }
 
+test "the only cellars next to the vault are the two that the tunnel joins to it" (seed: Int) {
+  village = village_of(seed)
+  vault = village.tunnel[Int(Cellar.vault)]
+  for plot in village.tunnel {
+    expect (grid.distance(plot, vault) == 1) == village.tunnel_joins(plot, vault)
+  }
+}
+
 test "every plot starts buried" (seed: Int) {
   var rng = random.new(seed)
   expect village_of(seed).bury(edit rng).sand.all(depth => depth > 0)

@@ -67,7 +67,7 @@ test "real walls replace the crayon from the roof down" {
   var game = staircase(), seen = Walls()
   expect not picture(game).contains("┌")
 
-  slide = game.play(:kick(:east)) else panic("a kick slides")
+  some(:slide(slide)) = game.play(:kick(:east)) else panic("a kick slides")
   seen.note_slide(slide, game.dune)
   map = picture(game, seen)
   expect panel(map, "A1").contains("│ ▫    ▫ │") and panel(map, "A1").contains("school")
@@ -114,7 +114,8 @@ test "a tremor shows where its thing is, and nothing unheard is marked" (seed: I
   start = random_game(seed)
   for direction in Direction.all {
     var game = copy start
-    slide = (game.play(:kick(direction)) catch _ { continue }) else panic("a kick slides")
+    shift = game.play(:kick(direction)) catch _ { continue }
+    some(:slide(slide)) = shift else panic("a kick slides")
     map = picture(game, occasion: :booming(slide))
     for thing in Thing.all {
       mark = "(({thing.name}"

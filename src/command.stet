@@ -1,4 +1,5 @@
 // The lines that a player can type.
+import ./dune { Shovelfuls }
 import ./grid { Direction, Plot, Spot }
 import ./route { Action }
 
@@ -52,6 +53,8 @@ pub fn parse(line: Str) -> Command? {
     ["quit" | "q" | "exit"] => :quit
     ["leave"] => :act(:move(:leave))
     ["kick" | "k", word] => :act(:move(:kick(try direction_named(word))))
+    ["dig", word] => :act(:move(:dig(try direction_named(word), 1)))
+    ["dig", word, count] => :act(:move(:dig(try direction_named(word), try shovelfuls(count))))
     ["preview" | "p"] => :list_slopes(none)
     ["preview" | "p", word] if direction_named(word) is some(direction) => :preview(none, direction)
     ["preview" | "p", name] => :list_slopes(try grid.plot_named(name))
@@ -66,6 +69,8 @@ pub fn parse(line: Str) -> Command? {
 fn direction_named(word: Str) -> Direction? {
   Direction.all.first_where(direction => word == direction.name or word == direction.name[..1])
 }
+
+fn shovelfuls(word: Str) -> Shovelfuls? { Shovelfuls.of(try word.to_int()) }
 
 fn walk_to(word: Str) -> Action? {
   if direction_named(word) is some(direction) { return :move(:walk(:along(direction))) }
@@ -84,6 +89,8 @@ pub fn spell(action: Action) -> Text {
     :move(:walk(:down)) => "down"
     :move(:walk(:up)) => "up"
     :move(:kick(direction)) => "kick {direction.name}"
+    :move(:dig(direction, 1)) => "dig {direction.name}"
+    :move(:dig(direction, count)) => "dig {direction.name} {count}"
     :move(:leave) => "leave"
   }
 }
@@ -97,3 +104,5 @@ expect parse("c2") == :act(:go(Spot { plot: 8 }))
 expect parse("p") == :list_slopes(none) and parse("p b1") == :list_slopes(1)
 expect parse("p s") == :preview(none, :south) and parse("preview B1 w") == :preview(1, :west)
 expect parse(each("kick", "kick up", "go", "go g9", "p a1 a2", "undo -1", "undo x", "dig")) is none
+expect parse("DIG e 2") == :act(:move(:dig(:east, 2)))
+expect parse(each("dig up", "dig 2", "dig e 0", "dig e -1", "dig e x", "dig e 1 1")) is none

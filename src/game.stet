@@ -1,6 +1,6 @@
 // The rules of play. `Game.play` is the only way to change a game.
 import ./boom { Thing, thing_count }
-import ./dune { Dune, Slide }
+import ./dune { Dig, Dune, Shovelfuls, Slide }
 import ./grid { Direction, Plot, Spot }
 import ./village { Village }
 
@@ -10,13 +10,19 @@ pub const cistern_water = 30
 pub const step_cost = 1
 pub const climb_cost = 2
 pub const kick_cost = 2
+pub const dig_cost = 2    // For each shovelful.
 pub const viper_cost = 3  // On top of the step itself.
 
 pub type Way = along(Direction) | down | up
-pub type Move = walk(Way) | kick(Direction) | leave
+pub type Move = walk(Way) | kick(Direction) | dig(Direction, Shovelfuls) | leave
+
+// How a move shifted the sand.
+pub type Shift = slide(Slide) | dig(Dig)
 
 pub type Refusal =
   | no_slide(dune.NoSlide)
+  | no_shovel
+  | no_dig(dune.NoDig)
   | open_desert
   | wall
   | caved_in
@@ -64,6 +70,8 @@ pub spec fn Game.keeps_finds_of(self, before: Game) -> Bool {
 pub fn Game.is_within_reach(self, thing: Thing) -> Bool {
   @village.hiding_place(thing) == @at and (@at.is_below or @dune.is_bare(@at.plot))
 }
+
+pub fn Game.has_shovel(self) -> Bool { @progress(:shovel) == :found }
 
 pub fn Game.is_at_gate(self) -> Bool { @at == Spot { plot: @village.gate } }
 
@@ -114,6 +122,22 @@ pub fn Game.step(self, from: Spot, way: Way) -> Step {
   }
 }
 
+pub fn water_for(dig: Dig) -> Size { dig_cost * dig.amount }
+
+// Works out what a dig would do, given enough water.
+pub fn Game.preview_dig(self, direction: Direction, count: Shovelfuls) -> Dig {
+  claim if @progress(:shovel) != :found {
+    fails :no_shovel
+  } else if @dune.objection(@at, direction, count) is some(reason) {
+    fails :no_dig(reason)
+  } else {
+    succeeds and result == @dune.preview_dig(@at, direction, count)
+  }
+
+  if not @has_shovel() { fail Refusal.no_shovel }
+  @dune.preview_dig(@at, direction, count) catch reason { fail Refusal.no_dig(reason) }
+}
+
 // `allows`, `cost_of` and `leads_to` are the rules as README.md gives them. They're for claims, so
 // they mustn't use `step` or the constants above.
 
@@ -128,6 +152,8 @@ spec fn Game.allows(self, move: Move) -> Bool {
     :walk(:down) => not @at.is_below and are_stairs_open
     :walk(:up) => @at.is_below and are_stairs_open
     :kick(direction) => not @at.is_below and @dune.would_slide(@at.plot, direction)
+    :dig(direction, count) =>
+      @progress(:shovel) == :found and @dune.objection(@at, direction, count) is none
     :leave => not @at.is_below and @at.plot == @village.gate
   }
 }
@@ -141,6 +167,7 @@ spec fn Game.cost_of(self, move: Move) -> Int {
     }
     :walk(_) => 1
     :kick(_) => 2
+    :dig(_, count) => 2 * count
     :leave => 0
   }
 }
@@ -151,12 +178,12 @@ spec fn leads_to(from: Spot, move: Move, to: Spot) -> Bool {
       grid.is_ahead(from.plot, direction, 1, to.plot) and to.is_below == from.is_below
     :walk(:down) => to.plot == from.plot and to.is_below
     :walk(:up) => to.plot == from.plot and not to.is_below
-    :kick(_) | :leave => to == from
+    :kick(_) | :dig(_, _) | :leave => to == from
   }
 }
 
-// Makes one move, and returns the slide if it was a kick.
-pub fn Game.play(edit self, move: Move) -> Slide? {
+// Makes one move, and returns any sand that it shifted.
+pub fn Game.play(edit self, move: Move) -> Shift? {
   claim @dune.total_sand() == (old @dune).total_sand()
   claim @village == old @village
   claim if fails { self == old self }
@@ -167,7 +194,9 @@ pub fn Game.play(edit self, move: Move) -> Slide? {
     leads_to(old @at, move, @at) and @has_left == (move == :leave)
   }
 
-  claim if succeeds { @viper == (result?.to else old @viper) }
+  claim if succeeds {
+    @viper == if result is some(:slide(slide)) { slide.to } else { old @viper }
+  }
 
   // A move takes just its cost, and the cistern gives 30 sips as it's found.
   claim if succeeds {
@@ -175,28 +204,46 @@ pub fn Game.play(edit self, move: Move) -> Slide? {
     @water == old @water - (old self).cost_of(move) + if finds_cistern { 30 } else { 0 }
   }
 
-  // Nobody walks or kicks for nothing, or ends up inside solid ground.
+  // Nobody walks, kicks or digs for nothing, or ends up inside solid ground.
   claim if succeeds and move != :leave and @progress(:cistern) == (old self).progress(:cistern) {
     @water < old @water
   }
 
   claim if @at.is_below and @at != old @at { @village.tunnel.has(@at.plot) }
 
-  // Only a kick moves sand, and it makes the slide that was previewed.
+  // Only a kick or a dig moves sand, and it does what was previewed.
   claim if succeeds {
     match move {
-      :kick(direction) => result is some(slide)
+      :kick(direction) => result is some(:slide(slide))
         and slide == (old @dune).preview((old @at).plot, direction)
         and @dune.has_slid(old @dune, slide)
+      :dig(direction, count) => result is some(:dig(dig))
+        and dig == (old self).preview_dig(direction, count)
+        and @dune.has_dug(old @dune, dig)
       else => result is none and @dune == old @dune
     }
+  }
+
+  // Digging disturbs nothing, and never puts sand in the tunnel.
+  claim if move is :dig(_, _) {
+    @viper == old @viper
+      and @dune.has_caved_in == (old @dune).has_caved_in
+      and @dune.fallen_sand <= (old @dune).fallen_sand
+      and every thing: Thing {
+        (@progress(thing) == :wedged) == ((old self).progress(thing) == :wedged)
+      }
+  }
+
+  // The vault caves in once at most.
+  claim if (old @dune).has_caved_in {
+    @dune.has_caved_in and @dune.fallen_sand <= (old @dune).fallen_sand
   }
 
   // A thing comes loose at its own length of slide, and at no other time.
   claim if succeeds {
     every thing: Thing {
-      (@progress(thing) != :wedged)
-        == ((old self).progress(thing) != :wedged or result?.length == thing.length)
+      is_called = result is some(:slide(slide)) and slide.length == thing.length
+      (@progress(thing) != :wedged) == ((old self).progress(thing) != :wedged or is_called)
     }
   }
 
@@ -222,14 +269,15 @@ pub fn Game.play(edit self, move: Move) -> Slide? {
 
   if @has_left { fail Refusal.already_left }
 
-  var slide: Slide? = none
+  var shift: Shift? = none
   match move {
     :walk(way) => {
       step = @step(@at, way)
       @drink(step.cost)
       @at = step.to
     }
-    :kick(direction) => slide = @kick(direction)
+    :kick(direction) => shift = :slide(@kick(direction))
+    :dig(direction, count) => shift = :dig(@dig(direction, count))
     :leave => {
       if not @is_at_gate() { fail Refusal.not_at_gate }
       @has_left = true
@@ -237,7 +285,7 @@ pub fn Game.play(edit self, move: Move) -> Slide? {
   }
 
   @pick_up()
-  slide
+  shift
 }
 
 fn Game.drink(edit self, sips: Size) {
@@ -254,6 +302,11 @@ fn Game.kick(edit self, direction: Direction) -> Slide {
   @viper = slide.to
   if @answer_to(slide) is some(thing) { @things[Int(thing)] = :heard }
   slide
+}
+
+fn Game.dig(edit self, direction: Direction, count: Shovelfuls) -> Dig {
+  @drink(water_for(@preview_dig(direction, count)))
+  @dune.dig(@at, direction, count) catch _ { panic("a dig that was previewed can be done") }
 }
 
 fn Game.pick_up(edit self) {

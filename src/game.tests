@@ -106,6 +106,29 @@ test "without water you can still leave, but not walk or kick" {
   Game { ..staircase(), water: 0, at: on("F1") }.attempt(:leave)
 }
 
+const dig = Move.dig(:east, 1)
+
+// Ends on the bare floor of C2, with the shovel.
+const with_shovel = [south, east, east, kick, down, west, east, up]
+
+test "a dig needs the shovel in the bag, and two sips for each shovelful" {
+  expect staircase().attempt(dig) fails :no_shovel
+  expect after([south, east, east, kick, west]).attempt(dig) fails :no_shovel
+
+  heap = after(with_shovel[..] + [east, dig, east])
+  expect heap.water == after(with_shovel).water - 4
+  expect Game { ..heap, water: 3 }.attempt(:dig(:east, 2)) fails :too_thirsty
+  expect Game { ..heap, water: 0 }.attempt(:dig(:east, 3)) fails :no_dig(:only(2))
+  Game { ..heap, water: 4 }.attempt(:dig(:east, 2))
+}
+
+test "a dig bares a loose thing, but loosens nothing and leaves the viper" {
+  game = after(with_shovel[..] + [east, east, north, dig])
+  expect game.is_within_reach(:teacups) and game.progress(:teacups) == :wedged
+  expect game.viper == plot("F2")
+  expect after(with_shovel[..] + [east, east, kick, north, dig]).progress(:teacups) == :found
+}
+
 test "no run of moves loses sand or a find, and a refused move is free" (seed: Int) {
   var rng = random.new(seed)
   layout = village.lay_out(edit rng)

@@ -1,6 +1,6 @@
 // Puts the game's events into words.
 import ./boom { Thing }
-import ./dune { Slide }
+import ./dune { Dig, Slide }
 import ./game { Game, Refusal }
 import ./grid { Direction, Plot, Spot }
 import ./page { Page }
@@ -18,11 +18,18 @@ fn whereabouts(spot: Spot) -> Text {
   "{if spot.is_below { "in the cellar under" } else { "at" }} {grid.name_of(spot.plot)}"
 }
 
-pub table refusal(reason: Refusal) -> Str {
+const open_desert = "There's only open desert that way."
+
+pub table refusal(reason: Refusal) -> Text {
   :no_slide(:no_sand)      => "There's no sand there to slide."
   :no_slide(:off_the_edge) => "That's the edge of the village, and nothing slides that way."
   :no_slide(:too_gentle)   => "That slope is too gentle. The next plot has to be 2 or more lower."
-  :open_desert             => "There's only open desert that way."
+  :no_shovel               => "You have nothing to dig with."
+  :no_dig(:off_the_edge)   => open_desert
+  :no_dig(:no_sand)        => "There's no sand to dig."
+  :no_dig(:only(depth))    => "There's only {depth} sand to dig."
+  :no_dig(:too_high)       => "You can't throw sand that high."
+  :open_desert             => open_desert
   :wall                    => "The tunnel doesn't go that way."
   :caved_in                => "The vault has caved in, and sand fills the tunnel."
   :no_stairs               => "No stairs lead that way from here. They're in the two yards."
@@ -66,7 +73,23 @@ pub fn tell_slide(edit page: Page, after: Game, seen: Walls, slide: Slide) {
     page.say("A roof gives way, and the sand pours into the tunnel below.", :red)
   }
 
-  if after.dune.is_bare(slide.from) { page.say(story.uncovering(after.village.places[slide.from])) }
+  tell_uncovering(edit page, after, slide.from)
+}
+
+pub fn tell_dig(edit page: Page, after: Game, seen: Walls, dig: Dig) {
+  if dig.from.is_below {
+    opening = if after.dune.is_vault_blocked() { "" } else { " The tunnel is open." }
+    page.say("You haul {dig.amount} sand up through the roof.{opening}")
+  } else {
+    page.say(
+      "You dig {dig.amount} sand onto {place_name(after, seen, dig.to)}. The dune stays quiet."
+    )
+    tell_uncovering(edit page, after, dig.from.plot)
+  }
+}
+
+fn tell_uncovering(edit page: Page, after: Game, plot: Plot) {
+  if after.dune.is_bare(plot) { page.say(story.uncovering(after.village.places[plot])) }
 }
 
 pub fn tell_tremor(edit page: Page, game: Game, thing: Thing) {
@@ -83,6 +106,8 @@ pub fn tell_finds(edit page: Page, before: Game, after: Game) {
     if thing == :cistern {
       page.say("You draw {game.cistern_water} sips, all there is.", :blue)
     }
+
+    if thing == :shovel { page.say("With it you can `dig`. `help` says how.") }
   }
 
   if not finds.is_empty() { page.skip_line() }

@@ -1,7 +1,6 @@
 // Longer trips, as the cheapest run of single steps.
 import ./boom { Thing }
-import ./dune { Slide }
-import ./game { Game, Move, Way }
+import ./game { Game, Move, Shift, Way }
 import ./grid { Spot, plot_count }
 
 const ways: [Way; 6] = [:along(:west), :along(:north), :along(:south), :along(:east), :down, :up]
@@ -79,8 +78,8 @@ fn played(game: Game, move: Move) -> Game? {
   after
 }
 
-// Takes a whole turn, or else none of it. Returns the slide if it was a kick.
-pub fn perform(edit game: Game, action: Action) -> Slide? {
+// Takes a whole turn, or else none of it. Returns any sand that it shifted.
+pub fn perform(edit game: Game, action: Action) -> Shift? {
   claim if fails { game == old game }
   claim game.dune.total_sand() == (old game).dune.total_sand()
   claim game.keeps_finds_of(old game)

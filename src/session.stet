@@ -144,7 +144,7 @@ fn Session.act(edit self, edit page: Page, action: Action) {
   if action == :go(@game.at) { return page.say("You're already there.") }
 
   before = @game
-  slide = route.perform(edit @game, action) catch e {
+  shift = route.perform(edit @game, action) catch e {
     return page.say(match e {
       Refusal(reason) => narration.refusal(reason)
       NoRoute(_) => "You can't get there from here. Cellars are reached by a bare yard's stairs."
@@ -152,7 +152,11 @@ fn Session.act(edit self, edit page: Page, action: Action) {
   }
 
   @turns.push(Turn { before, walls: @walls })
-  if slide is some(fallen) { @walls.note_slide(fallen, @game.dune) }
+  match shift {
+    some(:slide(slide)) => @walls.note_slide(slide, @game.dune)
+    some(:dig(dig)) => @walls.note_dig(dig, @game.dune)
+    none => {}
+  }
 
   if @game.has_left { return narration.tell_ending(edit page, @game) }
 
@@ -160,12 +164,16 @@ fn Session.act(edit self, edit page: Page, action: Action) {
     edit page,
     @game,
     @walls,
-    if slide is some(fallen) { :booming(fallen) } else { :looking },
+    if shift is some(:slide(slide)) { :booming(slide) } else { :looking },
   )
   narration.tell_supplies(edit page, @game)
-  if slide is some(fallen) {
-    narration.tell_slide(edit page, @game, @walls, fallen)
-    if before.answer_to(fallen) is some(thing) { narration.tell_tremor(edit page, @game, thing) }
+  match shift {
+    some(:slide(slide)) => {
+      narration.tell_slide(edit page, @game, @walls, slide)
+      if before.answer_to(slide) is some(thing) { narration.tell_tremor(edit page, @game, thing) }
+    }
+    some(:dig(dig)) => narration.tell_dig(edit page, @game, @walls, dig)
+    none => {}
   }
 
   narration.tell_finds(edit page, before, @game)

@@ -1,6 +1,6 @@
 import random
 import ./boom { Thing }
-import ./fixtures { ramble, staircase }
+import ./fixtures { ramble, staircase, under }
 import ./grid { Spot, plot_count }
 import ./seeds { Puzzle }
 import ./solver
@@ -337,4 +337,129 @@ test "at any point in a game, every answer fits 80 columns" (seed: Int) {
       expect session.respond(line).text().lines().filter(row => row.char_count() > 80) == []
     }
   }
+}
+
+// Returns the answer from the water on, if it shows the water, which leaves out the map.
+fn Session.tell(edit self, line: Str) -> Text {
+  rows = @respond(line).text().lines().map(row => "{row}")
+  rows[rows.find_where(row => row.starts_with("Water ")) else 0..].join("\n")
+}
+
+// In village 5, these turns fetch the shovel from under B4.
+const shovel_5 = ["kick east", "go under B4"]
+
+// In village 14, these break the vault under B2, and fetch the shovel from the cellar east of it.
+const shovel_14 = ["kick east", "go C3", "kick east", "go under C2"]
+
+test "without the shovel there's no digging, and finding it says what it's for" {
+  var session = visit(5, [])
+  expect session.tell("dig east") == "You have nothing to dig with."
+  for line in ["dig", "dig east 0", "dig up"] {
+    expect session.tell(line) == "That isn't a command. `help` lists them."
+  }
+
+  _ = session.respond("kick east")
+  expect session.tell("go under B4")
+    .contains("notice nothing.\nWith it you can `dig`. `help` says how.\n\nYou are in your own")
+  expect not session.tell("bag").contains("`dig`")
+}
+
+test "a dig that bares a plot uncovers it, and undo takes it back whole" {
+  var session = visit(5, shovel_5)
+  expect session.tell("dig north") == "There's no sand to dig."
+  _ = session.respond("go B4")
+  before = session
+  expect session.tell("dig e 2") == """
+    Water 49 ▮▮▮▮▮▮▮▮▮▮   keepsakes 1 of 4
+    You dig 2 sand onto your house (C4). The dune stays quiet.
+    Your house. It is one room. You can touch both walls at once.
+    You are in your house (B4), on the bare floor.
+      Nothing will slide from B4.
+    """
+  expect session.walls.at(fixtures.plot("B4")) == :whole
+  expect session.tell("dig east") == "There's no sand to dig."
+  expect session.tell("undo").ends_with("You take back 1 turn.") and session == before
+}
+
+test "a dig is refused whole, though its first shovelful could go uphill" {
+  var session = visit(5, shovel_5[..] + ["go B4"])
+  expect session.tell("dig south 3") == "There's only open desert that way."
+  expect session.tell("dig west 3") == "There's only 2 sand to dig."
+  expect session.tell("dig west") == "You can't throw sand that high."
+  expect session.tell("dig north 2") == "You can't throw sand that high."
+  expect session.tell("dig north") == """
+    Water 51 ▮▮▮▮▮▮▮▮▮▮▮   keepsakes 1 of 4
+    You dig 1 sand onto your house (B3). The dune stays quiet.
+    You are on 1 sand, over your house (B4).
+      Nothing will slide from B4.
+    """
+  expect session.walls.at(fixtures.plot("B4")) == :walls
+    and session.walls.at(fixtures.plot("B3")) == :remembered
+}
+
+test "digging buries stairs, and bares them again" {
+  var session = visit(5, shovel_5[..] + ["go A3"])
+  expect session.tell("dig south").contains("You dig 1 sand onto the fig yard (A4).")
+  _ = session.respond("south")
+  expect session.tell("down") == "The stairs are buried. Their yard has to be bare."
+  expect session.tell("dig north") == """
+    Water 47 ▮▮▮▮▮▮▮▮▮▮   keepsakes 1 of 4
+    You dig 1 sand onto the potter's (A3). The dune stays quiet.
+    The fig yard. Under the bleached tree, stairs go down into the cool.
+    You are in the fig yard (A4), on the bare floor.
+      Nothing will slide from A4.
+    You can go `down`.
+    """
+  expect session.tell("down").contains("You are under the fig yard")
+}
+
+test "the tunnel opens with the last of the fallen sand" {
+  var session = visit(14, shovel_14)
+  walls = session.walls
+  expect session.tell("dig south") == "There's no sand to dig."
+  expect session.tell("dig west 4") == "There's only 3 sand to dig."
+  expect session.tell("dig west") == """
+    Water 48 ▮▮▮▮▮▮▮▮▮▮   keepsakes 1 of 4
+    You haul 1 sand up through the roof.
+    You are in your own cellar. Your height is chalked on a post, up to six.
+    """
+  expect session.tell("west") == "The vault has caved in, and sand fills the tunnel."
+  expect session.tell("dig west 2") == """
+    Water 44 ▮▮▮▮▮▮▮▮▮   keepsakes 1 of 4
+    You haul 2 sand up through the roof. The tunnel is open.
+    You are in your own cellar. Your height is chalked on a post, up to six.
+    """
+  expect session.tell("dig west") == "There's no sand to dig."
+  _ = session.respond("west")
+  expect session.game.at == under("B2") and session.walls == walls
+}
+
+test "hauled sand lies above the vault, which bears the next slide" {
+  var session = visit(14, shovel_14[..] + ["dig west 3"])
+  expect session.tell("go B2").contains("You are on 5 sand, over your house (B2).")
+  expect session.tell("dig north 3").contains("You dig 3 sand onto your house (B1).")
+  expect session.tell("go A2").ends_with("1 sand slides 1 to B2, note E (teacups), bares A2")
+  expect not session.tell("kick east").contains("A roof gives way")
+  expect session.game.dune.sand[fixtures.plot("B2")] == 3 and session.game.dune.fallen_sand == 0
+}
+
+// In village 23, these turns leave only the collar to find, at E2, under 1 sand that won't slide.
+const stuck_23 = [
+  "kick east", "go under D4", "go B3", "kick east", "go D1", "kick east", "kick east", "go B3",
+  "go C2", "kick east", "go under B4", "go E2", "kick south", "kick east", "go D2", "kick north",
+]
+
+test "a keepsake under sand that won't slide can be dug out" {
+  var session = visit(23, stuck_23)
+  expect session.tell("go E2").ends_with("Nothing will slide from E2.")
+  expect session.tell("dig west") == "You can't throw sand that high."
+  expect session.tell("dig north").starts_with("""
+    Water 31 ▮▮▮▮▮▮▮   keepsakes 4 of 4
+    You dig 1 sand onto the beehives (E1). The dune stays quiet.
+    The bakery. You put your hand in the oven, as you were never allowed to.
+
+    You have found the goat's collar, and why the goat is blue.
+    """)
+  _ = session.respond("go F1")
+  expect session.say("leave").ends_with("the whale. Water 29 ▮▮▮▮▮▮ keepsakes 4 of 4")
 }

@@ -1,5 +1,5 @@
 // How much of the real village you've seen. Burying a place again doesn't make you forget it.
-import ./dune { Dune, Slide }
+import ./dune { Dig, Dune, Slide }
 import ./grid { Plot, plot_count }
 import ./village { Place }
 
@@ -21,16 +21,18 @@ pub fn Walls.at(self, plot: Plot) -> Glimpse { @seen[plot] }
 pub fn Walls.note_slide(edit self, slide: Slide, after: Dune) {
   for plot in 0..plot_count {
     if not slide.runs_over(plot) { continue }
-    glimpse: Glimpse = if after.is_bare(plot) {
-      :whole
-    } else if plot == slide.from {
-      :walls
-    } else {
-      :roof
-    }
-
-    if glimpse.rows > @seen[plot].rows { @seen[plot] = glimpse }
+    @show(plot, if plot == slide.from { :walls } else { :roof }, after)
   }
+}
+
+// A dig shows the walls where it starts, as a slide does. A haul from the vault shows nothing.
+pub fn Walls.note_dig(edit self, dig: Dig, after: Dune) {
+  if not dig.from.is_below { @show(dig.from.plot, :walls, after) }
+}
+
+fn Walls.show(edit self, plot: Plot, through_sand: Glimpse, dune: Dune) {
+  glimpse = if dune.is_bare(plot) { Glimpse.whole } else { through_sand }
+  if glimpse.rows > @seen[plot].rows { @seen[plot] = glimpse }
 }
 
 pub table drawing_of(place: Place) -> Str {

@@ -117,7 +117,9 @@ pub fn tell_finds(edit page: Page, before: Game, after: Game) {
 pub fn tell_surroundings(edit page: Page, game: Game, seen: Walls) {
   plot = game.at.plot
   if game.at.is_below {
-    page.say(story.inside(game.village.cellar_under(plot) else panic("only cellars are below")))
+    cellar = game.village.cellar_under(plot) else panic("only cellars are below")
+    is_cleared = cellar == :vault and game.dune.has_caved_in
+    page.say(if is_cleared { story.inside_cleared_vault } else { story.inside(cellar) })
   } else if game.dune.is_bare(plot) {
     page.say("You are in {place_name(game, seen, plot)}, on the bare floor.")
   } else {

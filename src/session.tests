@@ -430,8 +430,13 @@ test "the tunnel opens with the last of the fallen sand" {
     You are in your own cellar. Your height is chalked on a post, up to six.
     """
   expect session.tell("dig west") == "There's no sand to dig."
-  _ = session.respond("west")
+  expect session.say("look").contains("│ cleared │")
+  expect session.tell("west").ends_with("\nYou are in the vault, under a roof of packed sand.")
   expect session.game.at == under("B2") and session.walls == walls
+}
+
+test "a vault that has never fallen still warns of its crack" {
+  expect answer(["s", "k e", "go under b3"]).ends_with("It wouldn't bear a slide.")
 }
 
 test "hauled sand lies above the vault, which bears the next slide" {

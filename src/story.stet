@@ -71,6 +71,8 @@ pub table inside(cellar: Cellar) -> Str {
   :fig_stairs  => "You are under the fig yard, where roots hang through the tunnel's roof."
 }
 
+pub const inside_cleared_vault = "You are in the vault, under a roof of packed sand."
+
 pub table sound_of(note: Note) -> Str {
   :ring    => "bim"
   :hum     => "buumm"

@@ -9,6 +9,7 @@ pub type Command =
   | act(Action)
   | list_slopes(Plot?)  // With no plot, it's the one that you're on.
   | preview(Plot?, Direction)
+  | preview_dig(Direction, Shovelfuls)
   | look
   | bag
   | hint
@@ -55,6 +56,9 @@ pub fn parse(line: Str) -> Command? {
     ["kick" | "k", word] => :act(:move(:kick(try direction_named(word))))
     ["dig", word] => :act(:move(:dig(try direction_named(word), 1)))
     ["dig", word, count] => :act(:move(:dig(try direction_named(word), try shovelfuls(count))))
+    ["preview" | "p", "dig", word] => :preview_dig(try direction_named(word), 1)
+    ["preview" | "p", "dig", word, count] =>
+      :preview_dig(try direction_named(word), try shovelfuls(count))
     ["preview" | "p"] => :list_slopes(none)
     ["preview" | "p", word] if direction_named(word) is some(direction) => :preview(none, direction)
     ["preview" | "p", name] => :list_slopes(try grid.plot_named(name))
@@ -106,3 +110,5 @@ expect parse("p s") == :preview(none, :south) and parse("preview B1 w") == :prev
 expect parse(each("kick", "kick up", "go", "go g9", "p a1 a2", "undo -1", "undo x", "dig")) is none
 expect parse("DIG e 2") == :act(:move(:dig(:east, 2)))
 expect parse(each("dig up", "dig 2", "dig e 0", "dig e -1", "dig e x", "dig e 1 1")) is none
+expect parse("p dig w") == :preview_dig(:west, 1) and parse("p dig e 2") == :preview_dig(:east, 2)
+expect parse(each("p dig", "p dig up", "p dig e 0", "p b2 dig e", "p dig e 1 1")) is none

@@ -1,7 +1,7 @@
 // Puts the game's events into words.
 import ./boom { Thing }
 import ./dune { Dig, Slide }
-import ./game { Game, Refusal }
+import ./game { Game, Refusal, water_for }
 import ./grid { Direction, Plot, Spot }
 import ./page { Page }
 import ./story
@@ -47,6 +47,18 @@ pub fn forecast(game: Game, direction: Direction, slide: Slide) -> Text {
   if game.answer_to(slide) is some(thing) { text += " ({thing.name})" }
   if slide.amount == game.dune.sand[slide.from] { text += ", bares {grid.name_of(slide.from)}" }
   if slide.falls_through { text += ", BREAKS A CELLAR ROOF" }
+  text
+}
+
+// Says what a dig would do.
+pub fn dig_forecast(game: Game, direction: Direction, dig: Dig) -> Text {
+  source = if dig.from.is_below { "the vault" } else { grid.name_of(dig.from.plot) }
+  var text = "Dig {direction.arrow} {direction.name}: {dig.amount} sand from {source}"
+  text += " to {grid.name_of(dig.to)}, {water_for(dig)} sips"
+  if dig.amount == game.dune.sand_at(dig.from) {
+    text += if dig.from.is_below { ", opens the tunnel" } else { ", bares {source}" }
+  }
+
   text
 }
 

@@ -1,6 +1,7 @@
 // One sitting: a line comes in, and a page goes out.
 import ./chart
 import ./command { Command }
+import ./dune { Shovelfuls }
 import ./game { Game, Refusal }
 import ./grid { Direction, Plot }
 import ./hints { Hints }
@@ -112,6 +113,7 @@ fn Session.obey(edit self, edit page: Page, typed: Command) {
     :act(action) => @act(edit page, action)
     :list_slopes(plot) => narration.list_slopes(edit page, @game, plot else @game.at.plot)
     :preview(plot, direction) => @preview(edit page, plot else @game.at.plot, direction)
+    :preview_dig(direction, count) => @preview_dig(edit page, direction, count)
     :look => @look(edit page)
     :bag => narration.tell_bag(edit page, @game)
     :hint => @hint(edit page)
@@ -138,6 +140,14 @@ fn Session.preview(self, edit page: Page, plot: Plot, direction: Direction) {
 
   chart.draw(edit page, @game, @walls, :previewing(direction, slide))
   page.say("From {grid.name_of(plot)} {narration.forecast(@game, direction, slide)}", :sand)
+}
+
+fn Session.preview_dig(self, edit page: Page, direction: Direction, count: Shovelfuls) {
+  dig = @game.preview_dig(direction, count) catch reason {
+    return page.say(narration.refusal(reason))
+  }
+
+  page.say(narration.dig_forecast(@game, direction, dig), :sand)
 }
 
 fn Session.act(edit self, edit page: Page, action: Action) {

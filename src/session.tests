@@ -354,6 +354,7 @@ const shovel_14 = ["kick east", "go C3", "kick east", "go under C2"]
 test "without the shovel there's no digging, and finding it says what it's for" {
   var session = visit(5, [])
   expect session.tell("dig east") == "You have nothing to dig with."
+  expect session.tell("preview dig east") == "You have nothing to dig with."
   for line in ["dig", "dig east 0", "dig up"] {
     expect session.tell(line) == "That isn't a command. `help` lists them."
   }
@@ -369,6 +370,8 @@ test "a dig that bares a plot uncovers it, and undo takes it back whole" {
   expect session.tell("dig north") == "There's no sand to dig."
   _ = session.respond("go B4")
   before = session
+  expect session.tell("preview dig east") == "Dig → east: 1 sand from B4 to C4, 2 sips"
+  expect session.tell("p dig e 2") == "Dig → east: 2 sand from B4 to C4, 4 sips, bares B4"
   expect session.tell("dig e 2") == """
     Water 49 ▮▮▮▮▮▮▮▮▮▮   keepsakes 1 of 4
     You dig 2 sand onto your house (C4). The dune stays quiet.
@@ -386,6 +389,7 @@ test "a dig is refused whole, though its first shovelful could go uphill" {
   expect session.tell("dig south 3") == "There's only open desert that way."
   expect session.tell("dig west 3") == "There's only 2 sand to dig."
   expect session.tell("dig west") == "You can't throw sand that high."
+  expect session.tell("preview dig north 2") == "You can't throw sand that high."
   expect session.tell("dig north 2") == "You can't throw sand that high."
   expect session.tell("dig north") == """
     Water 51 ▮▮▮▮▮▮▮▮▮▮▮   keepsakes 1 of 4
@@ -418,6 +422,8 @@ test "the tunnel opens with the last of the fallen sand" {
   walls = session.walls
   expect session.tell("dig south") == "There's no sand to dig."
   expect session.tell("dig west 4") == "There's only 3 sand to dig."
+  expect session.tell("preview dig west 3")
+    == "Dig ← west: 3 sand from the vault to B2, 6 sips, opens the tunnel"
   expect session.tell("dig west") == """
     Water 48 ▮▮▮▮▮▮▮▮▮▮   keepsakes 1 of 4
     You haul 1 sand up through the roof.
@@ -458,6 +464,7 @@ test "a keepsake under sand that won't slide can be dug out" {
   var session = visit(23, stuck_23)
   expect session.tell("go E2").ends_with("Nothing will slide from E2.")
   expect session.tell("dig west") == "You can't throw sand that high."
+  expect session.tell("preview dig north") == "Dig ↑ north: 1 sand from E2 to E1, 2 sips, bares E2"
   expect session.tell("dig north").starts_with("""
     Water 31 ▮▮▮▮▮▮▮   keepsakes 4 of 4
     You dig 1 sand onto the beehives (E1). The dune stays quiet.

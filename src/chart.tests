@@ -201,7 +201,8 @@ fn check_cellars(map: Str, game: Game) {
     }
 
     stairs = if game.dune.sand[plot] == 0 { "│ ≡ stairs │" } else { "│ ░ stairs │" }
-    vault = if game.dune.fallen_sand == 0 { "│ cracked  │" } else { "│░░░░░░░░░░│" }
+    roof = if game.dune.has_caved_in { "│ cleared  │" } else { "│ cracked  │" }
+    vault = if game.dune.fallen_sand == 0 { roof } else { "│░░░░░░░░░░│" }
     expect rows[1] == [stairs, "│ cistern  │", vault, "│our cellar│", stairs][i]
     expect rows[2].char_list()[0] is '│' | '╡' and rows[2].char_list()[11] is '│' | '╞'
   }

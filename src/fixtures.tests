@@ -1,8 +1,9 @@
 // Villages for the tests of several modules.
 import random
-import ./dune { Dune }
+import ./dune { Dune, Slide }
 import ./game { Game, Move }
 import ./grid { Direction, Plot, Spot, plot_count }
+import ./route
 import ./village { Place, Village }
 
 pub fn plot(name: Str) -> Plot { grid.plot_named(name) else panic("a plot's name") }
@@ -35,18 +36,63 @@ pub fn staircase() -> Game {
   Game(village, Dune(floor, [1; plot_count], cracked_roof: plot("B3")))
 }
 
-// Returns a random village, and the game after each legal move of a random walk through it.
+// Returns the game before and after each legal move of two random walks. The first is from the
+// start of a random village. That seldom finds the shovel, so the second begins with it.
 pub fn ramble(seed: Int) -> List<Game> {
   var rng = random.new(seed)
+  start = random_start(edit rng)
+  games = walk_at_random(edit rng, start)
+  digger = with_shovel(edit rng, caves_in: seed % 2 == 0)
+  games + walk_at_random(edit rng, digger)
+}
+
+fn random_start(edit rng: random.Rng) -> Game {
   layout = village.lay_out(edit rng)
-  var game = Game(layout, layout.bury(edit rng))
+  Game(layout, layout.bury(edit rng))
+}
+
+fn walk_at_random(edit rng: random.Rng, take game: Game) -> List<Game> {
   var games: List<Game> = [game]
   for _ in 0..300 {
-    _ = game.play(random_move(edit rng)) catch _ { continue }
+    move = if game.has_shovel() and rng.below(3) == 0 {
+      Move.dig(Direction.all[rng.below(4)], rng.between(1, 3))
+    } else {
+      random_move(edit rng)
+    }
+
+    _ = game.play(move) catch _ { continue }
     games.push(game)
   }
 
   games
+}
+
+// Tries random villages until two or three kicks are enough to fetch the shovel.
+fn with_shovel(edit rng: random.Rng, caves_in: Bool) -> Game {
+  loop {
+    var game = random_start(edit rng)
+    [_, _, _, home, fig_yard] = game.village.tunnel
+    {
+      if caves_in { kick_first(edit game, slide => slide.falls_through) }
+      kick_first(edit game, slide => slide.length == 3)
+      kick_first(edit game, slide => slide.from == fig_yard)
+      _ = route.perform(edit game, :go(Spot { plot: home, is_below: true }))
+    } catch _ {
+      continue
+    }
+
+    if game.has_shovel() and game.dune.has_caved_in == caves_in { return game }
+  }
+}
+
+fn kick_first(edit game: Game, is_wanted: fn(Slide) -> Bool) {
+  for from in 0..plot_count {
+    slide = game.dune.preview(from, :east) catch _ { continue }
+    if not is_wanted(slide) { continue }
+    _ = route.perform(edit game, :go(Spot { plot: from }))
+    _ = game.play(:kick(:east))
+    return
+  }
 }
 
 // Going down and kicking downhill are favored, since the cellars would seldom be reached otherwise.
@@ -61,11 +107,16 @@ fn random_move(edit rng: random.Rng) -> Move {
   }
 }
 
-test "rambles get to marks in cellars, cave-ins, finds and a dry flask" {
+test "rambles get to marks in cellars, cave-ins, cleared vaults, finds and a dry flask" {
   games = List.filled_by(20, seed => ramble(seed)).flat_map(games => games)
   expect games.any(game => game.at.is_below and game.progress(:shovel) == :heard)
   expect games.any(game => game.at.is_below and game.progress(:teacups) == :heard)
   expect games.any(game => game.at.is_below and game.dune.has_caved_in)
   expect games.any(game => game.progress(:cistern) == :found)
+  expect games.any(game => game.has_shovel() and game.dune.is_vault_blocked())
+  expect games.any(
+    game => game.dune.has_caved_in
+      and game.at == Spot { plot: game.dune.cracked_roof, is_below: true }
+  )
   expect games.any(game => game.water == 0)
 }

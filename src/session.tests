@@ -163,6 +163,7 @@ test "at any point in a game, a preview or a mistyped line changes nothing" (
     "p {direction.name}",
     "preview {place}",
     "preview {place} {direction.name}",
+    "preview dig {direction.name}",
   ]
   slips = ["kick", "kick {place}", "go {place} {direction.name}", "go under", "leave now", "undo x"]
   games = ramble(seed)
@@ -325,7 +326,9 @@ test "all through a game, a place is only mistaken for your house until it has b
 test "at any point in a game, every answer fits 80 columns" (seed: Int) {
   var lines: List<Text> = ["", "bag", "help", "dig", "down", "up", "leave", "undo 9", "quit"]
   for direction in Direction.all {
-    for verb in ["go", "kick", "preview"] { lines.push("{verb} {direction.name}") }
+    for verb in ["go", "kick", "preview", "dig", "preview dig"] {
+      lines.push("{verb} {direction.name}")
+    }
   }
 
   for plot in 0..grid.plot_count { lines.push("preview {grid.name_of(plot)}") }
@@ -474,4 +477,78 @@ test "a keepsake under sand that won't slide can be dug out" {
     """)
   _ = session.respond("go F1")
   expect session.say("leave").ends_with("the whale. Water 29 ▮▮▮▮▮▮ keepsakes 4 of 4")
+}
+
+// The rules of digging, a shovelful at a time. Returns the refusal, or else moves the sand.
+fn dig_slowly(game: Game, direction: Direction, count: Int, edit sand: List<Int>) -> Text? {
+  if game.progress(:shovel) != :found { return "You have nothing to dig with." }
+  next = grid.neighbor(game.at.plot, direction)
+  if next is none and not game.at.is_below { return "There's only open desert that way." }
+  [_, cistern, vault, home, _] = game.village.tunnel
+  faces_vault = [cistern, home].has(game.at.plot) and next == vault
+  from = if game.at.is_below { plot_count } else { game.at.plot }  // The vault's sand comes last.
+  if sand[from] == 0 or (game.at.is_below and not faces_vault) { return "There's no sand to dig." }
+  if sand[from] < count { return "There's only {sand[from]} sand to dig." }
+
+  to = next else panic("the edge was refused")
+  for _ in 0..count {
+    if not game.at.is_below
+        and game.dune.floor[to] + sand[to] >= game.dune.floor[from] + sand[from] + 2 {
+      return "You can't throw sand that high."
+    }
+
+    sand[from] -= 1
+    sand[to] += 1
+  }
+
+  none
+}
+
+fn all_sand(game: Game) -> List<Int> {
+  game.dune.sand.map(depth => Int(depth)) + [Int(game.dune.fallen_sand)]
+}
+
+fn check_dig(game: Game, direction: Direction, count: Int) {
+  start = Session(game, [])
+  var session = copy start, sand = all_sand(game)
+  forecast = session.tell("preview dig {direction.name} {count}")
+  report = session.say("dig {direction.name} {count}")
+  if dig_slowly(game, direction, count, edit sand) is some(refusal) {
+    expect forecast == refusal and report == refusal and session == start
+    return
+  }
+
+  here = grid.name_of(game.at.plot)
+  to = grid.name_of(grid.neighbor(game.at.plot, direction) else panic("the edge was refused"))
+  (source, ending) = if game.at.is_below {
+    ("the vault", if sand[plot_count] == 0 { ", opens the tunnel" } else { "" })
+  } else {
+    (here, if sand[game.at.plot] == 0 { ", bares {here}" } else { "" })
+  }
+
+  heading = "Dig {direction.arrow} {direction.name}"
+  expect forecast == "{heading}: {count} sand from {source} to {to}, {2 * count} sips{ending}"
+  if game.water < 2 * count {
+    expect report.starts_with("You haven't enough water") and session == start
+    return
+  }
+
+  expect all_sand(session.game) == sand and session.game.water == game.water - 2 * count
+  expect report.contains("You {if game.at.is_below { "haul" } else { "dig" }} {count} sand ")
+  expect report.contains("({to}). The dune stays quiet.") == not game.at.is_below
+  expect report.contains("The tunnel is open.") == ending.contains("tunnel")
+  expect not [" Hz)", "≈≈≈≈", "A roof gives way"].any(noise => report.contains(noise))
+  expect not Thing.all.any(thing => report.contains(story.trembling(thing)))
+  _ = session.respond("undo")
+  expect session == start
+}
+
+test "at any point in a game, a dig does what its preview said, in silence" (seed: Int) {
+  games = ramble(seed)
+  for i, game in games {
+    if i % 3 != 0 and not game.at.is_below { continue }
+    for direction in Direction.all {
+      for count in 1..=5 { check_dig(game, direction, count) }
+    }
+  }
 }

@@ -1,15 +1,23 @@
 // Villages for the tests of several modules.
 import random
+import ./command
 import ./dune { Dune, Slide }
 import ./game { Game, Move }
 import ./grid { Direction, Plot, Spot, plot_count }
-import ./route
+import ./route { Action }
 import ./village { Place, Village }
 
 pub fn plot(name: Str) -> Plot { grid.plot_named(name) else panic("a plot's name") }
 
 pub fn on(name: Str) -> Spot { Spot { plot: plot(name) } }
 pub fn under(name: Str) -> Spot { Spot { plot: plot(name), is_below: true } }
+
+pub fn turns(lines: Str) -> List<Action> {
+  lines.split(',').map(line => {
+    some(:act(action)) = command.parse(line) else panic("each line is a turn")
+    action
+  })
+}
 
 // Every row falls steeply, under 1 of sand, so a kick to the east bares its plot and slides to
 // column F. That makes A sound the cistern's note, B the bell's, and so on to the teacups' at E.

@@ -1,6 +1,5 @@
 import ./boom { Thing }
-import ./command
-import ./fixtures { staircase }
+import ./fixtures { staircase, turns }
 
 test "a seed's village gives up everything, and lets you walk out" {
   set_time_limit(120s)
@@ -25,13 +24,6 @@ test "the replay rejects a way that stops short, skips the slides or makes an il
   expect not wins(puzzle.start, way[..way.size - 1])
   expect not wins(puzzle.start, way[way.size - 2..])
   expect not wins(puzzle.start, way + [Action.move(:leave)])
-}
-
-fn turns(lines: Str) -> List<Action> {
-  lines.split(',').map(line => {
-    some(:act(action)) = command.parse(line) else panic("each line is a turn")
-    action
-  })
 }
 
 test "the replay rejects a way that leaves a keepsake or the cistern behind" {

@@ -1,7 +1,7 @@
 // Searches for a way to win. It keeps only the most promising games after each turn, so it can miss
 // a way that exists.
 import ./boom { Thing }
-import ./game { Game }
+import ./game { Game, Progress }
 import ./grid { Direction, Spot, plot_count }
 import ./route { Action, Routes }
 
@@ -12,16 +12,21 @@ const heard_worth = 7
 const found_worth = 18
 const sand_worth = 2
 
+// In a search that may dig, the shovel counts this many times over, so that it's fetched early.
+const shovel_weight = 3
+
+pub type Digging = without_digs | with_digs
+
 pub data Line { game: Game, actions: List<Action> }
 
-pub fn solve(game: Game) -> Line? {
+pub fn solve(game: Game, digging: Digging = :without_digs) -> Line? {
   var beam: List<Line> = [Line { game, actions: [] }]
 
   // This ends, because each turn either spends water or finds something.
   while not beam.is_empty() {
     wins = beam.filter_map(line => walk_out(line))
     if wins.max_by(line => line.game.water) is some(best) { return best }
-    beam = most_promising(beam.flat_map(line => next_lines(line)))
+    beam = most_promising(beam.flat_map(line => next_lines(line, digging)), digging)
   }
 
   none
@@ -41,8 +46,8 @@ fn walk_out(line: Line) -> Line? {
   out
 }
 
-// Every kick on the dune, and every trip that would pick something up.
-fn next_lines(line: Line) -> List<Line> {
+// Every kick on the dune, every trip that would pick something up, and any digs worth trying.
+fn next_lines(line: Line, digging: Digging) -> List<Line> {
   routes = Routes(line.game)
   var lines = List<Line>()
   for plot in 0..plot_count {
@@ -62,12 +67,69 @@ fn next_lines(line: Line) -> List<Line> {
     if there.game.progress(thing) == :found { lines.push(there) }
   }
 
+  if digging == :with_digs and line.game.has_shovel() {
+    for plot in 0..plot_count {
+      for spot in [Spot { plot }, Spot { plot, is_below: true }] {
+        there = line.trip(routes, spot) else continue
+        lines.append(digs_from(there))
+      }
+    }
+  }
+
   lines
 }
 
+fn digs_from(line: Line) -> List<Line> {
+  var lines = List<Line>()
+  for direction in Direction.all {
+    // Once a count is refused, so is every larger one.
+    for count in 1..=line.game.water {
+      var game = line.game
+      _ = game.play(:dig(direction, count)) catch _ { break }
+      if not is_worth_digging(line.game, game) { continue }
+      lines.push(Line { game, actions: line.actions + [Action.move(:dig(direction, count))] })
+    }
+  }
+
+  lines
+}
+
+// There's nearly always somewhere to dig, and aimless digs would crowd better games out of the
+// beam.
+fn is_worth_digging(before: Game, after: Game) -> Bool {
+  if before.at.is_below { return not after.dune.is_vault_blocked() }
+  Thing.all.any(thing => match before.progress(thing) {
+    :wedged =>
+      is_on_the_way(before, thing) or (not can_sound(before, thing) and can_sound(after, thing))
+    :heard => is_on_the_way(before, thing)
+    :found => false
+  })
+}
+
+// Whether you're on the stairs to a thing, or on its plot, or next door, where its sand has to go.
+fn is_on_the_way(game: Game, thing: Thing) -> Bool {
+  spot = game.village.hiding_place(thing)
+  if spot.is_below {
+    game.village.has_stairs(game.at.plot)
+  } else {
+    grid.distance(game.at.plot, spot.plot) <= 1
+  }
+}
+
+fn can_sound(game: Game, thing: Thing) -> Bool {
+  for plot in 0..plot_count {
+    for direction in Direction.all {
+      slide = game.dune.preview(plot, direction) catch _ { continue }
+      if slide.length == thing.length { return true }
+    }
+  }
+
+  false
+}
+
 // Of games that differ only in their water or their viper, this keeps the best.
-fn most_promising(take lines: List<Line>) -> List<Line> {
-  lines.sort_by_int(line => -promise(line.game))
+fn most_promising(take lines: List<Line>, digging: Digging) -> List<Line> {
+  lines.sort_by_int(line => -promise(line.game, digging))
   var kept = List<Line>()
   for line in take lines {
     if kept.size == beam_width { break }
@@ -82,12 +144,32 @@ fn most_promising(take lines: List<Line>) -> List<Line> {
   kept
 }
 
-fn promise(game: Game) -> Int {
-  game.water + Thing.all.sum(thing => match game.progress(thing) {
-    :wedged => -sand_worth * sand_in_the_way(game, thing)
-    :heard => heard_worth - sand_worth * sand_in_the_way(game, thing)
-    :found => found_worth
+fn promise(game: Game, digging: Digging) -> Int {
+  game.water + Thing.all.sum(thing => {
+    if thing == :shovel and digging == :with_digs {
+      shovel_weight * worth(game.progress(thing), sand_before_shovel(game))
+    } else {
+      worth(game.progress(thing), sand_in_the_way(game, thing))
+    }
   })
+}
+
+fn worth(progress: Progress, sand: Int) -> Int {
+  match progress {
+    :wedged => -sand_worth * sand
+    :heard => heard_worth - sand_worth * sand
+    :found => found_worth
+  }
+}
+
+// While the vault is blocked, only the fig yard's stairs lead to the shovel.
+fn sand_before_shovel(game: Game) -> Int {
+  [_, _, _, _, fig_yard] = game.village.tunnel
+  if game.dune.is_vault_blocked() {
+    game.dune.sand[fig_yard]
+  } else {
+    sand_in_the_way(game, :shovel)
+  }
 }
 
 fn sand_in_the_way(game: Game, thing: Thing) -> Int {

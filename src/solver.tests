@@ -1,5 +1,6 @@
 import ./dune { Dune }
-import ./fixtures { staircase }
+import ./fixtures { plot, staircase, turns }
+import ./seeds { Puzzle }
 
 test "the solver's way wins when it's played" {
   line = solve(staircase()) else panic("the staircase can be won")
@@ -10,5 +11,41 @@ test "the solver's way wins when it's played" {
 
 test "there's no way to win on a dune that's flat" {
   flat = Dune([0; plot_count], [2; plot_count], cracked_roof: 0)
-  expect solve(Game(staircase().village, flat)) is none
+  expect solve(Game(staircase().village, flat), each(Digging.all)) is none
+}
+
+fn after(take game: Game, lines: Str) -> Game {
+  for action in turns(lines) { _ = route.perform(edit game, action) }
+  game
+}
+
+fn check_needs_digs(take game: Game) {
+  expect solve(game, :without_digs) is none
+  line = solve(game, :with_digs) else panic("it can be won by digging")
+  for action in line.actions { _ = route.perform(edit game, action) }
+  expect game.is_won() and game == line.game
+}
+
+test "the shovel is fetched for a keepsake in a hollow, where no sand slides off" {
+  var floor = copy staircase().dune.floor
+  floor[plot("E1")] = floor[plot("F1")]
+  dune = Dune(floor, staircase().dune.sand, cracked_roof: plot("B3"))
+  check_needs_digs(Game(staircase().village, dune))
+}
+
+test "a slope is dug for a note that nothing else would sound" {
+  // Four notes are needed, and these three pillars have the only sand, which is one slide each.
+  var floor: [u8; plot_count] = [0; plot_count], sand: [Size; plot_count] = [0; plot_count]
+  for name in ["B2", "C3", "D4"] {
+    floor[plot(name)] = 5
+    sand[plot(name)] = 1
+  }
+
+  start = Game(staircase().village, Dune(floor, sand, cracked_roof: plot("B3")))
+  check_needs_digs(after(start, "b2,k e,c3,k e,d4,k e"))
+}
+
+test "the only haul worth trying is one that opens the tunnel" {
+  game = after(Puzzle(14).start, "k e,c3,k e,go under c2")
+  expect digs_from(Line { game, actions: [] }).map(line => line.actions) == [turns("dig w 3")]
 }

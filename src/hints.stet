@@ -3,25 +3,40 @@
 import ./game { Game }
 import ./grid { Spot, plot_count }
 import ./route { Action, Routes }
-import ./solver
+import ./solver { Digging }
 
-// Each of these turns wins, or leads to another of these positions.
-pub type Hints { next_turns: Map<Game, Action> }
-
-pub fn Hints.new(start: Game, solution: [Action]) -> Hints {
-  var hints = Hints { next_turns: Map() }
-  hints.remember(start, solution)
-  hints
+pub type Hints {
+  given: Map<Game, Action>,  // A way without digs that's seen later doesn't change these.
+  without_digs: Ways,
+  with_digs: Ways,
 }
 
-// Returns none if no way to win can be seen.
+pub fn Hints.new(start: Game, solution: [Action]) -> Hints {
+  var without_digs = Ways { digging: :without_digs }
+  without_digs.remember(start, solution)
+  Hints { given: Map(), without_digs, with_digs: Ways { digging: :with_digs } }
+}
+
+// Returns none if no way to win can be seen. Even partway along a way with digs, it looks for one
+// without them first.
 pub fn Hints.next_turn(edit self, game: Game) -> Action? {
+  if not @given.has(game) {
+    @given[game] = try (@without_digs.next_turn(game) else @with_digs.next_turn(game))
+  }
+
+  @given.get(game)
+}
+
+// Each of these turns wins, or leads to another of these positions.
+type Ways { digging: Digging, next_turns: Map<Game, Action> = Map() }
+
+fn Ways.next_turn(edit self, game: Game) -> Action? {
   if not @next_turns.has(game) { @remember(game, try @find_way(game)) }
   @next_turns.get(game)
 }
 
 // Returns a trip to a remembered position if there is one, and otherwise a whole new way to win.
-fn Hints.find_way(self, game: Game) -> List<Action>? {
+fn Ways.find_way(self, game: Game) -> List<Action>? {
   routes = Routes(game)
   for plot in 0..plot_count {
     for spot in [Spot { plot }, Spot { plot, is_below: true }] {
@@ -30,10 +45,10 @@ fn Hints.find_way(self, game: Game) -> List<Action>? {
     }
   }
 
-  solver.solve(game)?.actions
+  solver.solve(game, @digging)?.actions
 }
 
-fn Hints.remember(edit self, start: Game, way: [Action]) {
+fn Ways.remember(edit self, start: Game, way: [Action]) {
   var game = copy start
   for action in way {
     if @next_turns.has(game) { return }  // From here on, an earlier way will do.

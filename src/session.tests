@@ -552,3 +552,67 @@ test "at any point in a game, a dig does what its preview said, in silence" (see
     }
   }
 }
+
+// Does what the hints say until the game ends, and returns what they said.
+fn Session.follow_hints(edit self) -> List<Text> {
+  var turns = List<Text>()
+  while not @is_over() {
+    turn = @advice()
+    _ = @respond(turn)
+    turns.push(turn)
+  }
+
+  turns
+}
+
+test "where only digging wins, hints dig, and don't send you back" {
+  var session = visit(23, stuck_23)
+  expect session.follow_hints() == ["go E2", "dig north", "go F1", "leave"]
+  expect session.game.is_won()
+}
+
+test "a hint only takes back as many turns as digging needs" {
+  var session = visit(23, stuck_23)
+  _ = session.respond("go E2")
+  while session.game.water > 3 {
+    _ = session.respond(if session.game.at == fixtures.on("E2") { "west" } else { "east" })
+  }
+
+  undo = session.advice()
+  _ = session.respond(undo)
+  expect undo.starts_with("undo") and session.turns.size > stuck_23.size
+  expect session.follow_hints().any(turn => turn.starts_with("dig"))
+  expect session.game.is_won() and session.game.water < 3
+}
+
+// Plays some of the solution, and then kicks in the wrong order.
+fn astray(seed: Int) -> Session {
+  var session = visit(seed, []), rng = random.new(seed)
+  for _ in 0..seed % 4 * 3 {
+    turn = session.advice()
+    _ = session.respond(turn)
+  }
+
+  session.blunder(edit rng, 16)
+  session
+}
+
+test "a hint only digs if no other way is seen, even if the shovel has to be fetched first" {
+  set_time_limit(120s)
+  var fetches = 0, declines = 0
+  for seed in 0..16 {
+    var session = astray(seed)
+    start = session.game
+    sees_plain_way = solver.solve(start, :without_digs) is not none
+    sees_dug_way = solver.solve(start, :with_digs) is not none
+    turns = session.follow_hints()
+    digs = turns.any(turn => turn.starts_with("dig"))
+    expect session.game.is_won()
+    if sees_plain_way { expect not digs }
+    if sees_plain_way or sees_dug_way { expect not turns.any(turn => turn.starts_with("undo")) }
+    if digs and not start.has_shovel() and sees_dug_way { fetches += 1 }
+    if sees_plain_way and start.has_shovel() { declines += 1 }
+  }
+
+  expect fetches > 0 and declines > 0
+}

@@ -1,0 +1,27 @@
+#!/usr/bin/env python3
+"""Times the slowest hint that a random search found, in the built game, $PROGRAM.
+
+The village is spoiled with a full flask, which is then drunk a sip at a time, so the hint has to
+search from each of those positions, with digs and without.
+"""
+import os
+import subprocess
+
+SPOILING = "go A4,kick east,go B4,kick east,go under C4,go B4,go A3,k s,k e".split(",")
+PACING = list("snennwseeneeessnsnnsnsnssnsnsnsnnssnsnsnnsnsnssnnssnnsnssnsnnssnnssnn")
+
+
+def play(seed, lines):
+    """Returns the output and the game's processor time, which other tests don't add to."""
+    before = os.times().children_user
+    command = [os.environ["PROGRAM"], "--seed", str(seed)]
+    output = subprocess.check_output(command, input="\n".join(lines), encoding="utf-8")
+    return output, os.times().children_user - before
+
+
+output, seconds = play(294, SPOILING + PACING + ["hint"])
+assert output.endswith("There's one after `undo 70`.\n\n"), output[-200:]
+
+# Without --thorough, scripts get a development build, which is five times slower or more. There the
+# limit is the time to open 20 villages, which is under two seconds in a real build.
+assert seconds < 2 or seconds < sum(play(seed, [])[1] for seed in range(20)), seconds

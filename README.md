@@ -21,10 +21,18 @@ In village 11, try `preview east`, `kick east`, `go B1` and `kick east`. `help` 
 - A slide of 1 plot shakes the teacups loose, 2 the goat's collar, 3 the shovel, 4 the school bell
   and 5 the cistern. The tremor marks the map, with ▼ if it's in a cellar. Stand on that bare floor,
   or in that cellar, to find the thing.
-- The two yards have stairs to a tunnel. A slide that lands on its cracked vault blocks it for good.
+- The two yards have stairs to a tunnel. A slide that lands on its cracked vault falls in and
+  blocks it. That happens once at most.
+- Once you've found the shovel, `dig east 2` throws 2 sand from your plot onto the next, for 2 sips
+  each, and `preview dig east 2` says what that would do. Sand can go uphill, but no shovelful onto
+  a plot that's by then 2 or more higher than yours. A dig is done whole or not at all.
+- Digging is silent: nothing comes loose, the viper stays and the vault holds. From a cellar beside
+  the fallen vault, dig toward it to haul its sand onto the plot above, however high that is. The
+  last of it opens the tunnel. Every village can be won without digging.
 - You have 60 sips, and the cistern holds 30 more. A step costs 1, a steep climb or a kick 2, and
   stepping onto the viper's plot (`~s~e`) 3 extra. The viper goes to where the last slide landed.
-- Previews, `hint` and `undo` are free. `leave` at the gate ends the game.
+- Previews, `hint` and `undo` are free. A hint only digs if it sees no other way. `leave` at the
+  gate ends the game.
 
 ## How sure it is
 **Proved,** for every call that returns. That the game never crashes or hangs is only tested.
@@ -35,14 +43,21 @@ In village 11, try `preview east`, `kick east`, `go B1` and `kick east`. `help` 
   the higher one. The first to land on the cracked vault falls through it, and no other does. That
   slide carries just what it would have if the roof had held, so its ends needn't finish level.
 - *Kicks.* A kick leaves the game's dune changed by just the slide that the preview works out. No
-  other move shifts any sand. Putting the preview into words and onto the map is only tested.
+  other move but a dig shifts any sand. Putting the preview into words and onto the map is only
+  tested.
+- *Digs.* A dig is accepted just when you have the shovel, the sand is there, no shovelful is thrown
+  too high and the water covers it. It moves just the sand that its preview works out, for 2 sips
+  each. It makes no slide, loosens nothing, leaves the viper and breaks no roof. The words of its
+  preview, its report and its refusals are only tested, and so is that it prints no note.
+- *The vault.* It caves in once at most, and blocks the tunnel just while fallen sand lies in it. Any
+  cellar next to it can haul. That those are the two that the tunnel joins to it is only tested.
 - *Notes* (src/boom.stet). Each length of slide has one note, and a longer slide has a lower one.
   That this is the note which is printed is only tested.
-- *Single moves* (src/game.stet). A step, a kick or leaving is accepted just when it's legal and the
-  water covers it. It takes you where it should, and costs what's listed above. The cistern gives
-  its 30 sips once, as it's found, and nothing else changes the water. The viper moves only to where
-  a slide lands. The tunnel has stairs at its two ends and joins its cellars in order, provided
-  that it doesn't cross itself, which is only tested.
+- *Single moves* (src/game.stet). A step, a kick, a dig or leaving is accepted just when it's legal
+  and the water covers it. It takes you where it should, and costs what's listed above. The
+  cistern gives its 30 sips once, as it's found, and nothing else changes the water. The viper moves
+  only to where a slide lands. The tunnel has stairs at its two ends and joins its cellars in order,
+  provided that it doesn't cross itself, which is only tested.
 - *Finds.* A thing comes loose at its own length of slide, and at no other time. It's found as soon
   as it's loose and you're on its bare floor or in its cellar, and never otherwise. Only `undo` or
   `restart` can take a find away. Which length goes with which thing is only tested.
@@ -63,8 +78,12 @@ read the clock, the system's random numbers or anything else but its seed.
 
 **Only tested,** besides what's named above:
 - At many points of random games, above ground and below: the marks, heights, slopes and previews on
-  the map, what's said of slides, tremors, places and things, and that every line fits 80 columns.
+  the map, what's said of slides, digs, tremors, places and things, and that every line fits 80
+  columns.
 - On random seeds: how a village is laid out, that its things hide apart, how real walls replace the
   crayon, and that the commands which the welcome suggests work.
-- On chosen villages: that following hints wins, that a position keeps its hint, that the solution
-  leaves 30 sips to spare, that a seed keeps its village, and the rest of what's drawn or said.
+- On chosen villages: that following hints wins, that they dig only if they see no other way, that a
+  position keeps its hint, that the solution doesn't dig and leaves 30 sips to spare, that a seed
+  keeps its village, and the rest of what's drawn or said.
+- That a hint comes within two seconds. The slowest that a random search found takes about half of
+  one.

@@ -31,7 +31,7 @@ pub fn Puzzle.new(seed: Int) -> Puzzle uses nothing {
   loop {
     layout = village.lay_out(edit rng)
     start = Game(layout, layout.bury(edit rng))
-    line = solver.solve(start) else continue
+    line = solver.solve(start, :without_digs) else continue
     if not is_worth_playing(line) { continue }
     if not wins(start, line.actions) { panic("the solver's way wins when it's played") }
     return Puzzle { start, solution: line.actions }

@@ -9,6 +9,7 @@ test "a seed's village gives up everything, and lets you walk out" {
   expect game.has_left and game.is_at_gate()
   expect Thing.all.all(thing => game.progress(thing) == :found)
   expect game.water >= 30 and puzzle.solution.count(action => action is :move(:kick(_))) >= 7
+  expect not puzzle.solution.any(action => action is :move(:dig(_, _)))
 }
 
 test "a seed is always the same village, and another seed is another" {

@@ -616,3 +616,10 @@ test "a hint only digs if no other way is seen, even if the shovel has to be fet
 
   expect fetches > 0 and declines > 0
 }
+
+test "help explains the shovel, and the slide that breaks the vault" {
+  var session = after([])
+  help = session.say("help")
+  expect help.contains("preview dig east 2") and help.contains("With the shovel you can dig")
+  expect help.contains("carries what it would have if the roof had held")
+}

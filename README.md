@@ -71,10 +71,10 @@ In village 11, try `preview east`, `kick east`, `go B1` and `kick east`. `help` 
   command a line is read as is only tested.
 
 **Checked on every start:** before you see a village, a solution is replayed under the real rules,
-and has to walk out with all four keepsakes, having found the cistern. It's proved that the game
-you're given passes this check, and is a new game with 60 sips. The replay's own loop is only
-tested, and so is that the search for such a village ends. The compiler checks that the search can't
-read the clock, the system's random numbers or anything else but its seed.
+and has to walk out with all four keepsakes, having found the cistern and never dug. It's proved
+that the game you're given passes this check, and is a new game with 60 sips. The replay's own loop
+is only tested, and so is that the search for such a village ends. The compiler checks that the
+search can't read the clock, the system's random numbers or anything else but its seed.
 
 **Only tested,** besides what's named above:
 - At many points of random games, above ground and below: the marks, heights, slopes and previews on
@@ -83,7 +83,7 @@ read the clock, the system's random numbers or anything else but its seed.
 - On random seeds: how a village is laid out, that its things hide apart, how real walls replace the
   crayon, and that the commands which the welcome suggests work.
 - On chosen villages: that following hints wins, that they dig only if they see no other way, that a
-  position keeps its hint, that the solution doesn't dig and leaves 30 sips to spare, that a seed
-  keeps its village, and the rest of what's drawn or said.
+  position keeps its hint, that the solution leaves 30 sips to spare, that a seed keeps its village,
+  and the rest of what's drawn or said.
 - That a hint comes within two seconds. The slowest that a random search found takes about half of
   one.

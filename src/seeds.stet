@@ -14,10 +14,11 @@ const min_kicks = 7
 pub type Puzzle { pub readonly start: Game, pub readonly solution: List<Action> }
   claim @start.is_fresh() and wins(@start, @solution)
 
-// Whether the actions recover everything, including the cistern, and walk out.
+// Whether the actions recover everything, including the cistern, and walk out, without digging.
 pub fn wins(start: Game, actions: [Action]) -> Bool {
   var game = start
   for action in actions {
+    if action is :move(:dig(_, _)) { return false }
     _ = route.perform(edit game, action) catch _ { return false }
   }
 

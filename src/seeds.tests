@@ -39,3 +39,11 @@ test "the replay rejects a way that leaves a keepsake or the cistern behind" {
   for action in turns("{cellars},{surface}") { _ = route.perform(edit game, action) }
   expect game.is_won()
 }
+
+test "the replay rejects a way that digs" {
+  way = "k e,c2,k e,go under b2,go under a3,b1,k e,d1,k e,e1,k e,f1,leave"
+  dug = turns(way.replace("f1", "e2,dig e,f1"))
+  var game = staircase()
+  for action in dug { _ = route.perform(edit game, action) }
+  expect game.is_won() and wins(staircase(), turns(way)) and not wins(staircase(), dug)
+}

@@ -178,7 +178,7 @@ fn fill_places(edit rng: random.Rng, fixed: Map<Plot, Place>) -> [Place; plot_co
 // Buries a hillside that falls away to the east, in uneven terraces.
 pub fn Village.bury(self, edit rng: random.Rng) -> Dune {
   // The cracked roof is the vault's, in the middle of the tunnel, and it starts whole.
-  claim result.cracked_roof == @tunnel[2] and result.fallen_sand == 0
+  claim result.cracked_roof == @tunnel[2] and result.fallen_sand == 0 and not result.has_caved_in
 
   var floor: [u8; plot_count] = [0; plot_count], sand: [Size; plot_count] = [0; plot_count]
   for plot in 0..plot_count {

@@ -25,7 +25,7 @@ pub const help = """
   kick east               kick the slope you're on (k e): 2 sips
   preview east            show where it would land (p e): free
   preview C2 east         the same for any plot; `preview C2` lists its slopes
-  dig east, dig east 2    shovel 1 or 2 sand onto the next plot: 2 sips each
+  dig east, dig east 2    throw sand onto the next plot (dig e): 2 sips each
   preview dig east 2      say what that dig would do (p dig e 2): free
   look, bag               the map again (or an empty line); what you've found
   undo, undo 3, restart   take back a turn, several, or all of them
@@ -40,14 +40,13 @@ pub const help = """
     1 teacups    2 goat's collar    3 shovel    4 school bell    5 cistern
 
   Sound a thing's note, then stand on its bare floor, or in its cellar. Heaps cut
-  later slides short, so think about the long ones first. A slide that
-  breaks the vault carries what it would have if the roof had held, so its ends
-  needn't finish level.
+  later slides short, so think about the long ones first. A slide that breaks the
+  vault carries what it would have if the roof had held, so it needn't end level.
 
-  With the shovel you can dig, which is silent and shakes nothing loose.
-  Sand can go uphill, but no shovelful onto a plot that's by then 2 or more
-  higher than yours. From a cellar beside the fallen vault, dig toward it to
-  haul its sand up through the roof. The last of it opens the tunnel for good.
+  With the shovel you can dig, which is silent and shakes nothing loose. Sand can
+  go uphill, but no shovelful onto a plot that's by then 2 or more higher than
+  yours. From a cellar beside the fallen vault, dig toward it to haul its sand up
+  through the roof. The last of it opens the tunnel for good.
   """
 
 pub fn parse(line: Str) -> Command? {

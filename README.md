@@ -85,5 +85,5 @@ search can't read the clock, the system's random numbers or anything else but it
 - On chosen villages: that following hints wins, that they dig only if they see no other way, that a
   position keeps its hint, that the solution leaves 30 sips to spare, that a seed keeps its village,
   and the rest of what's drawn or said.
-- That a hint comes within two seconds. The slowest that a random search found takes about half of
-  one.
+- That a hint comes within two seconds. The slowest that a random search found takes about half a
+  second.

@@ -1,7 +1,9 @@
 # Notes
 
 ## Open questions
-None.
+- Should a flask that's too small to win with be allowed? The ticket offers 1 to 99 sips in any
+  village, but rule 5 says that every village can be won on the water I have, and none can on 1.
+  Rule 5 is kept, so such a flask is a bad option. Most villages need between 10 and 20 sips.
 
 ## Rules that must always hold
 1. Sand is never created or lost.
@@ -15,12 +17,19 @@ None.
 8. A dig moves just the sand that its preview said, for just that water. A refused dig costs nothing,
    and `undo` takes a dig back whole.
 9. The vault caves in once at most, and is blocked only while fallen sand lies in it.
+10. A game that starts has exactly the water that I asked for, and `restart` gives me just that again.
+11. The flask changes nothing but the water. The map, the sand, the hiding places and the costs are
+    the ones that the seed has without it.
 
 ## Other rules
 - The boom is needed: a thing stays wedged until its own note has sounded, even on a bare floor.
 - A village is only offered if the solver's way takes at least 7 kicks and no digs, finds the
-  cistern, and ends with 30 sips or more. Changing that search or a cost can therefore change a
-  seed's village.
+  cistern, and ends with 30 sips or more, on a flask of 60. Changing that search or a cost can
+  therefore change a seed's village.
+- A flask is only given if a way is found that recovers everything on it, including the cistern,
+  without digging. That search is wide but not complete, so it could refuse a flask that would just
+  do. The refusal names a flask that's enough, which needn't be the smallest.
+- With `--water` and no seed, the village is one that the flask can win.
 - Things are picked up without a command, even in the middle of a trip.
 - A trip by `go` is one turn, and isn't begun unless the water will cover it. It never goes out of
   its way to refill at the cistern.

@@ -13,6 +13,9 @@ pub const kick_cost = 2
 pub const dig_cost = 2    // For each shovelful.
 pub const viper_cost = 3  // On top of the step itself.
 
+// What you may set out with. The cistern can take you past it.
+pub type Flask = Int where 1 <= it <= 99
+
 pub type Way = along(Direction) | down | up
 pub type Move = walk(Way) | kick(Direction) | dig(Direction, Shovelfuls) | leave
 
@@ -41,20 +44,21 @@ pub type Game {
   pub readonly dune: Dune,
   pub readonly at: Spot,
   pub readonly viper: Plot,  // It hunts by tremor, so it goes to wherever the last slide landed.
-  pub readonly water: Size = starting_water,
+  pub readonly water: Size,
   pub readonly things: [Progress; thing_count] = [:wedged; thing_count],
   pub readonly has_left: Bool = false,
 }
 
-pub fn Game.new(village: Village, dune: Dune) -> Game {
-  claim result.is_fresh() and result.village == village and result.dune == dune
+pub fn Game.new(village: Village, dune: Dune, flask: Flask = starting_water) -> Game {
+  claim result.is_fresh(flask) and result.village == village and result.dune == dune
 
-  Game { village, dune, at: Spot { plot: village.start }, viper: village.viper_den }
+  Game { village, dune, at: Spot { plot: village.start }, viper: village.viper_den, water: flask }
 }
 
-pub spec fn Game.is_fresh(self) -> Bool {
-  @water == 60
+pub spec fn Game.is_fresh(self, flask: Int) -> Bool {
+  @water == flask
     and @at == Spot { plot: @village.start }
+    and @viper == @village.viper_den
     and not @has_left
     and every thing: Thing { @progress(thing) == :wedged }
 }

@@ -58,3 +58,82 @@ test "a pipe gets no colors, and a terminal does" with scenarios {
     expect game.wait_for_exit(1m) == 0 and game.stdout().contains("\u{1b}[")
   })
 }
+
+// Plays these lines, and returns the sips on each water line.
+fn sips(arguments: Str, lines: Str) -> List<Int> {
+  played = run(arguments, lines.replace(",", "\n"))
+  expect played.exit_code == 0 and played.stderr == ""
+  played.stdout.lines().filter_map(line => line.strip_prefix("Water ")?.cut(' ').0.to_int())
+}
+
+test "you start with the flask that you chose, and going back brings it back" with scenarios {
+  arguments = each("--seed 11 --water 40", "--water 40 --seed 11")
+  expect run(arguments, "").stdout.contains("\nWater 40 ▮▮▮▮▮▮▮▮   keepsakes 0 of 4\n")
+  expect sips(arguments, "kick east,go B1,kick east,undo,restart,quit") == [40, 38, 37, 35, 37, 40]
+  expect sips(arguments, "kick east,go B1,undo 2") == [40, 38, 37, 40]
+}
+
+test "a flask of 60 plays as if none was chosen" with scenarios {
+  lines = "kick east\ngo under B4\nhint\nquit\n"
+  expect run("--water 60 --seed 5", lines) == run("--seed 5", lines)
+  expect sips("--water 60 --seed 5", lines) == [60, 58, 56]
+}
+
+const to_cistern_11 = "go A4,kick east,go C4,kick east,go under C3"
+
+test "the cistern can take you past 99" with scenarios {
+  expect sips("--water 99 --seed 11", "{to_cistern_11},undo,restart,quit")
+    == [99, 95, 93, 91, 89, 112, 89, 99]
+}
+
+test "village 11 can be won on 18 sips, with none left" with scenarios {
+  rest = "go B3,kick east,go E2,kick south,kick east,go D2,kick east,kick east,go C2,kick east"
+  lines = "{to_cistern_11},{rest},go F1,leave"
+  expect sips("--seed 11 --water 18", lines)
+    == [18, 14, 12, 10, 8, 31, 25, 23, 19, 17, 15, 13, 11, 9, 7, 5, 0, 0]
+  expect run("--seed 11 --water 18", lines.replace(",", "\n")).stdout
+    .ends_with("ask him about the whale.\n\nWater 0    keepsakes 4 of 4\n")
+}
+
+test "a small flask refuses a trip that the usual one would cover" with scenarios {
+  expect sips("--seed 11 --water 25", "go F4,go A1,go F4,kick east,restart,quit")
+    == [25, 17, 6, 4, 25]
+}
+
+test "a flask changes nothing that's printed but the water lines" with scenarios {
+  lines = "{to_cistern_11},bag,hint,go B3,preview east,undo 2,restart".replace(",", "\n")
+  chosen = run("--seed 11 --water {each(18, 99)}", lines).stdout
+  usual = run("--seed 11", lines).stdout
+  expect chosen.lines().filter(line => not line.starts_with("Water "))
+    == usual.lines().filter(line => not line.starts_with("Water "))
+}
+
+// Expects a bad option, and returns what's said about it.
+fn refusal(arguments: Str) -> Text {
+  refused = run(arguments, "look\n")
+  expect refused.exit_code == 2 and refused.stdout == "" and refused.stderr.contains("--water")
+  refused.stderr
+}
+
+test "a flask has to be a whole number from 1 to 99" with scenarios {
+  seed = each("--seed 11 ", "")
+  for flask in ["0", "100", "-1"] {
+    expect refusal("{seed}--water {flask}").contains("must be 1 to 99")
+  }
+
+  for flask in ["lots", "1.5"] {
+    expect refusal("{seed}--water {flask}").contains("has to be an integer")
+  }
+}
+
+test "a flask that can't win the village is a bad option" with scenarios {
+  flask = each(1, 10)
+  expect refusal("--seed 11 --water {flask}").contains(
+    "--water {flask} is too little: found no way to win village 11 on it, but 18 is enough"
+  )
+}
+
+test "the usage describes the flask" with scenarios {
+  expect run("--help", "").stdout
+    .contains("--water N  the sips to start with, or 60 if it's left out (1 to 99)")
+}

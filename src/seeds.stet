@@ -1,6 +1,6 @@
 // Turns a seed into a village that can be won. Chance and the solver propose, and a replay decides.
 import random
-import ./game { Game }
+import ./game { Flask, Game }
 import ./route { Action }
 import ./solver { Line }
 import ./village
@@ -12,7 +12,7 @@ const min_spare_water = 30
 const min_kicks = 7
 
 pub type Puzzle { pub readonly start: Game, pub readonly solution: List<Action> }
-  claim @start.is_fresh() and wins(@start, @solution)
+  claim @start.is_fresh(@start.water) and wins(@start, @solution)
 
 // Whether the actions recover everything, including the cistern, and walk out, without digging.
 pub fn wins(start: Game, actions: [Action]) -> Bool {
@@ -28,6 +28,8 @@ pub fn wins(start: Game, actions: [Action]) -> Bool {
 // Most random villages are passed over, but a keeper usually turns up within a tenth of a second.
 // It may use no port, so that nothing but the seed can choose the village.
 pub fn Puzzle.new(seed: Int) -> Puzzle uses nothing {
+  claim result.start.water == 60
+
   var rng = random.new(seed)
   loop {
     layout = village.lay_out(edit rng)
@@ -38,6 +40,36 @@ pub fn Puzzle.new(seed: Int) -> Puzzle uses nothing {
     return Puzzle { start, solution: line.actions }
   }
 }
+
+// Returns the same village with another flask, or none if no way to win on it is found.
+pub fn Puzzle.with_flask(self, flask: Flask) -> Puzzle? uses nothing {
+  claim if result is some(puzzle) {
+    puzzle.start.is_fresh(flask)
+      and puzzle.start.village == @start.village
+      and puzzle.start.dune == @start.dune
+  }
+
+  // A flask that the solution wins on is always given, and keeps that solution for its hints.
+  claim if wins(Game(@start.village, @start.dune, flask), @solution) {
+    result is some(puzzle) and puzzle.solution == @solution
+  }
+
+  claim if flask == @start.water { result == self }
+
+  start = @start_with(flask)
+  if wins(start, @solution) { Puzzle { start, solution: @solution } } else { none }
+}
+
+// Returns the smallest flask that the solution wins on. Another way may need less.
+pub fn Puzzle.ample_flask(self) -> Flask {
+  for flask in 1..=@start.water {
+    if wins(@start_with(flask), @solution) { return flask }
+  }
+
+  panic("the solution wins on its own flask")
+}
+
+fn Puzzle.start_with(self, flask: Flask) -> Game { Game(@start.village, @start.dune, flask) }
 
 fn is_worth_playing(line: Line) -> Bool {
   line.game.progress(:cistern) == :found

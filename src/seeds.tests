@@ -47,3 +47,17 @@ test "the replay rejects a way that digs" {
   for action in dug { _ = route.perform(edit game, action) }
   expect game.is_won() and wins(staircase(), turns(way)) and not wins(staircase(), dug)
 }
+
+test "a flask changes nothing but the water, and is only given if it wins" {
+  usual = Puzzle(11)
+  expect usual.with_flask(60) == usual and usual.ample_flask() == 18
+  for flask in 1..=99 {
+    puzzle = usual.with_flask(flask) else {
+      expect flask < 18
+      continue
+    }
+
+    expect flask >= 18 and puzzle.start.water == flask and wins(puzzle.start, puzzle.solution)
+    expect Game(puzzle.start.village, puzzle.start.dune) == usual.start
+  }
+}

@@ -57,7 +57,12 @@ pub fn Puzzle.with_flask(self, flask: Flask) -> Puzzle? uses nothing {
   claim if flask == @start.water { result == self }
 
   start = @start_with(flask)
-  if wins(start, @solution) { Puzzle { start, solution: @solution } } else { none }
+  if wins(start, @solution) { return Puzzle { start, solution: @solution } }
+
+  // The solution was found with water to spare, and there's often a thriftier one.
+  line = try solver.solve_thoroughly(start)
+  if not wins(start, line.actions) { panic("the solver's way wins when it's played") }
+  Puzzle { start, solution: line.actions }
 }
 
 // Returns the smallest flask that the solution wins on. Another way may need less.

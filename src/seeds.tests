@@ -49,6 +49,7 @@ test "the replay rejects a way that digs" {
 }
 
 test "a flask changes nothing but the water, and is only given if it wins" {
+  set_time_limit(120s)
   usual = Puzzle(11)
   expect usual.with_flask(60) == usual and usual.ample_flask() == 18
   for flask in 1..=99 {
@@ -59,5 +60,17 @@ test "a flask changes nothing but the water, and is only given if it wins" {
 
     expect flask >= 18 and puzzle.start.water == flask and wins(puzzle.start, puzzle.solution)
     expect Game(puzzle.start.village, puzzle.start.dune) == usual.start
+  }
+}
+
+// These smallest flasks come from a separate, complete search of single moves.
+test "a flask that's too small for the solution is given just when another way wins on it" {
+  set_time_limit(120s)
+  (seed, least) = each((1, 18), (3, 11), (4, 15), (5, 13), (9, 11), (20, 10), (24, 16), (30, 13))
+  usual = Puzzle(seed)
+  expect usual.ample_flask() > least and usual.with_flask(least - 1) is none
+  for flask in least..=usual.ample_flask() {
+    puzzle = usual.with_flask(flask) else panic("village {seed} can be won on {flask}")
+    expect puzzle.start.water == flask and wins(puzzle.start, puzzle.solution)
   }
 }

@@ -623,3 +623,26 @@ test "help explains the shovel, and the slide that breaks the vault" {
   expect help.contains("preview dig east 2") and help.contains("With the shovel you can dig")
   expect help.contains("carries what it would have if the roof had held")
 }
+
+test "with any flask that's given, blunders and then hints win, and restart refills just that" {
+  set_time_limit(120s)
+  (seed, flask) = each((3, 11), (5, 13), (11, 18), (20, 10), (24, 20), (11, 99))
+  puzzle = Puzzle(seed).with_flask(flask) else panic("the flask is enough")
+  var session = Session(puzzle.start, puzzle.solution), rng = random.new(seed)
+  session.blunder(edit rng, each(0, 4, 40))
+  var restarted = copy session
+  _ = restarted.respond("restart")
+  expect restarted.game == puzzle.start and restarted.game.water == flask
+  _ = session.follow_hints()
+  expect session.game.is_won()
+}
+
+test "a hint reckons with the water that you really have" {
+  usual = Puzzle(11)
+  thirsty = usual.with_flask(18) else panic("the flask is enough")
+  var session = Session(thirsty.start, thirsty.solution)
+  for line in ["south", "north"] { _ = session.respond(line) }
+  expect session.advice() == "undo 1"  // The step south is on the way, and the step back isn't.
+  var usual_session = visit(11, ["south", "north"])
+  expect not usual_session.advice().starts_with("undo")
+}

@@ -1,11 +1,17 @@
 // Searches for a way to win. It keeps only the most promising games after each turn, so it can miss
 // a way that exists.
-import ./boom { Thing }
+import ./boom { Thing, thing_count }
+import ./dune { Dune }
 import ./game { Game, Progress }
 import ./grid { Direction, Spot, plot_count }
 import ./route { Action, Routes }
+import ./thirst
 
 const beam_width = 40
+
+// A flask is refused if all of these miss. In villages 0 to 199, the widest found a way on every
+// flask that a complete search could win on, where a width of 3,000 missed two.
+const thorough_widths = [100, 1_000, 10_000]
 
 // What progress is worth, in sips of water.
 const heard_worth = 7
@@ -20,13 +26,32 @@ pub type Digging = without_digs | with_digs
 pub data Line { game: Game, actions: List<Action> }
 
 pub fn solve(game: Game, digging: Digging = :without_digs) -> Line? {
+  search(game, digging, beam_width, _ => true)
+}
+
+// Looks much harder, for a way that recovers everything, including the cistern, without digging.
+pub fn solve_thoroughly(game: Game) -> Line? {
+  for width in thorough_widths {
+    if search(game, :without_digs, width, thirst.may_last) is some(line) { return line }
+  }
+
+  none
+}
+
+fn search(game: Game, digging: Digging, width: Int, is_hopeful: fn(Game) -> Bool) -> Line? {
   var beam: List<Line> = [Line { game, actions: [] }]
 
   // This ends, because each turn either spends water or finds something.
   while not beam.is_empty() {
-    wins = beam.filter_map(line => walk_out(line))
+    wins = beam.filter_map(line => walk_out(line)).filter(line => is_hopeful(line.game))
     if wins.max_by(line => line.game.water) is some(best) { return best }
-    beam = most_promising(beam.flat_map(line => next_lines(line, digging)), digging)
+    hopeful = beam.flat_map(line => {
+      var lines = next_lines(line, digging)
+      lines.retain(next => is_hopeful(next.game))
+      lines
+    })
+
+    beam = most_promising(hopeful, digging, width)
   }
 
   none
@@ -128,17 +153,12 @@ fn can_sound(game: Game, thing: Thing) -> Bool {
 }
 
 // Of games that differ only in their water or their viper, this keeps the best.
-fn most_promising(take lines: List<Line>, digging: Digging) -> List<Line> {
+fn most_promising(take lines: List<Line>, digging: Digging, width: Int) -> List<Line> {
   lines.sort_by_int(line => -promise(line.game, digging))
-  var kept = List<Line>()
+  var kept = List<Line>(), seen = Set<(Spot, [Progress; thing_count], Dune)>()
   for line in take lines {
-    if kept.size == beam_width { break }
-    is_repeat = kept.any(
-      other => other.game.at == line.game.at
-        and other.game.things == line.game.things
-        and other.game.dune == line.game.dune
-    )
-    if not is_repeat { kept.push(line) }
+    if kept.size == width { break }
+    if seen.add((line.game.at, line.game.things, line.game.dune)) { kept.push(line) }
   }
 
   kept

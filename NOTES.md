@@ -29,7 +29,9 @@
 - A flask is only given if a way is found that recovers everything on it, including the cistern,
   without digging. That search is wide but not complete, so it could refuse a flask that would just
   do. The refusal names a flask that's enough, which needn't be the smallest.
-- With `--water` and no seed, the village is one that the flask can win.
+- With `--water` and no seed, the village is one that the flask can win. If 20 at random can't be
+  won, as is likely below 10 sips, it's one of a dozen that are known to be thrifty. Below 5 sips,
+  none is known, and the flask is refused.
 - Things are picked up without a command, even in the middle of a trip.
 - A trip by `go` is one turn, and isn't begun unless the water will cover it. It never goes out of
   its way to refill at the cistern.

@@ -17,18 +17,35 @@ Options is cli.Cli { seed as "--seed N", water as "--water N" }
 // Any seed will do, but one that's chosen for the player should be easy to write down.
 const random_seeds = 100_000
 
+// Each takes a tenth of a second or so. After this many, one that's known to be thrifty is used.
+const max_draws = 20
+
 fn refuse_flask(flask: Flask, reason: LogLine) -> cli.Error {
   cli.invalid("dune", "--water {flask} is too little: {reason}")
 }
 
-// Returns the village to play, and its seed.
-fn choose(seed: Int, flask: Flask) -> (Int, Puzzle) {
+fn fit_village(seed: Int, flask: Flask) -> Puzzle {
   usual = Puzzle(seed)
-  puzzle = usual.with_flask(flask) else fail refuse_flask(
+  usual.with_flask(flask) else fail refuse_flask(
     flask,
     "found no way to win village {seed} on it, but {usual.ample_flask()} is enough",
   )
-  (seed, puzzle)
+}
+
+// Returns a village that the flask can win, and its seed.
+fn draw_village(flask: Flask) -> (Int, Puzzle) {
+  thrifty = seeds.thrifty_seeds(flask)
+  if thrifty.is_empty() {
+    fail refuse_flask(flask, "no village is known that can be won on it")
+  }
+
+  for _ in 0..max_draws {
+    seed = Random.below(random_seeds)
+    if Puzzle(seed).with_flask(flask) is some(puzzle) { return (seed, puzzle) }
+  }
+
+  seed = thrifty[Random.below(thrifty.size)]
+  (seed, fit_village(seed, flask))
 }
 
 fn play(options: Options) {
@@ -37,8 +54,12 @@ fn play(options: Options) {
     start.is_fresh(options.water else 60) and seeds.wins(start, solution)
   }
 
-  (seed, puzzle) =
-    choose(options.seed else Random.below(random_seeds), options.water else starting_water)
+  flask = options.water else starting_water
+  (seed, puzzle) = match options.seed {
+    some(chosen) => (chosen, fit_village(chosen, flask))
+    none => draw_village(flask)
+  }
+
   palette = terminal.palette(:output)
   var session = Session(puzzle.start, puzzle.solution)
   Console.print(session.welcome(seed).text(palette))

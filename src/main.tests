@@ -137,3 +137,17 @@ test "the usage describes the flask" with scenarios {
   expect run("--help", "").stdout
     .contains("--water N  the sips to start with, or 60 if it's left out (1 to 99)")
 }
+
+test "with no seed, the village is one that the flask can win, and has a number" with scenarios {
+  set_time_limit(120s)
+  flask = each(5, 12, 99)
+  drawn = run("--water {flask}", "hint\n")
+  expect drawn.exit_code == 0 and drawn.stdout.contains("\nWater {flask} ")
+  seed = drawn.stdout.cut_text("(village ").1?.cut(')').0 else panic("the welcome names it")
+  expect run("--water {flask} --seed {seed}", "hint\n") == drawn
+}
+
+test "with no seed, a flask that no village is known for is a bad option" with scenarios {
+  flask = each(1..=4)
+  expect refusal("--water {flask}").contains("--water {flask} is too little: no village is known")
+}

@@ -74,3 +74,13 @@ test "a flask that's too small for the solution is given just when another way w
     expect puzzle.start.water == flask and wins(puzzle.start, puzzle.solution)
   }
 }
+
+test "a thrifty village can be won on its smallest flask, and on every larger one" {
+  set_time_limit(120s)
+  (seed, least) = each(thriftiest)
+  usual = Puzzle(seed)
+  expect usual.with_flask(least - 1) is none and not thrifty_seeds(least - 1).has(seed)
+  for flask in least..=99 {
+    expect usual.with_flask(flask) is not none and thrifty_seeds(flask).has(seed)
+  }
+}

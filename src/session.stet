@@ -75,6 +75,10 @@ spec fn Session.has_taken_back(self, before: Session, count: Int) -> Bool {
     and @turns == before.turns[..kept]
 }
 
+spec fn Session.first_game(self) -> Game {
+  if @turns.is_empty() { @game } else { @turns[0].before }
+}
+
 // Returns the game after the action, or none if it's refused. Claims can't call `perform` itself.
 fn outcome(game: Game, action: Action) -> Game? {
   var after = copy game
@@ -92,6 +96,10 @@ pub fn Session.respond(edit self, line: Str) -> Page {
     some(:restart) => @has_taken_back(old self, (old @turns).size)
     else => @is_unchanged(old self)
   }
+
+  // Whatever you've typed, `restart` gives back the game that you set out with, and so its flask.
+  claim @first_game() == (old self).first_game()
+  claim if command.parse(line) is some(:restart) { @game == (old self).first_game() }
 
   // Nothing that you type loses a find, unless you ask to go back.
   claim command.parse(line) is some(:undo(_) | :restart) or @game.keeps_finds_of(old @game)

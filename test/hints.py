@@ -8,8 +8,8 @@ import subprocess
 import sys
 
 
-def win(seed):
-    command = [os.environ["PROGRAM"], "--seed", str(seed)]
+def win(seed, options=()):
+    command = [os.environ["PROGRAM"], "--seed", str(seed), *options]
     with subprocess.Popen(
         command, stdin=subprocess.PIPE, stdout=subprocess.PIPE, encoding="utf-8"
     ) as game:
@@ -25,3 +25,7 @@ def win(seed):
 
 for seed in range(int(sys.argv[1]) if len(sys.argv) > 1 else 40):
     win(seed)
+
+# Each of these is the smallest flask for its village, but for the last, which is the largest.
+for seed, flask in [(0, 18), (6, 19), (11, 18), (84, 8), (58077, 5), (11, 99)]:
+    win(seed, ["--water", str(flask)])

@@ -11,10 +11,10 @@ SPOILING = "go A4,kick east,go B4,kick east,go under C4,go B4,go A3,k s,k e".spl
 PACING = list("snennwseeneeessnsnnsnsnssnsnsnsnnssnsnsnnsnsnssnnssnnsnssnsnnssnnssnn")
 
 
-def play(seed, lines):
+def play(seed, lines, options=()):
     """Returns the output and the game's processor time, which other tests don't add to."""
     before = os.times().children_user
-    command = [os.environ["PROGRAM"], "--seed", str(seed)]
+    command = [os.environ["PROGRAM"], "--seed", str(seed), *options]
     output = subprocess.check_output(command, input="\n".join(lines), encoding="utf-8")
     return output, os.times().children_user - before
 
@@ -25,3 +25,9 @@ assert output.endswith("There's one after `undo 70`.\n\n"), output[-200:]
 # Without --thorough, scripts get a development build, which is five times slower or more. There the
 # limit is the time to open 20 villages, which is under two seconds in a real build.
 assert seconds < 2 or seconds < sum(play(seed, [])[1] for seed in range(20)), seconds
+
+# The largest flask leaves more positions to search, and each search goes deeper. Opening 40
+# villages takes over two seconds in a real build, so this is only a check that it hasn't doubled.
+output, seconds = play(294, SPOILING + PACING + list("sn" * 40) + ["hint"], ["--water", "99"])
+assert output.endswith("There's one after `undo 109`.\n\n"), output[-200:]
+assert seconds < 2 or seconds < sum(play(seed, [])[1] for seed in range(40)), seconds

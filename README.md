@@ -7,6 +7,12 @@ four keepsakes, and reach the gate before your water runs out.
     stet build              # writes tmp/main
     tmp/main                # a village at random
     tmp/main --seed 11      # the same village every time
+    tmp/main --water 40     # start with 40 sips, not 60
+
+`--water N` takes a whole number from 1 to 99, with or without `--seed`, and changes nothing but the
+water. A flask that's too small to win the village is a bad option, and the message names one that's
+enough. Most villages need 10 to 20 sips, and a flask near that limit can take a few seconds to
+check. With no seed, you get a village that your flask can win, if it holds 5 sips or more.
 
 It reads and prints whole lines of UTF-8, 80 columns wide, and looks best in a window of 40 rows or
 more. It uses color on a terminal, unless NO_COLOR is set. It saves nothing.
@@ -29,8 +35,9 @@ In village 11, try `preview east`, `kick east`, `go B1` and `kick east`. `help` 
 - Digging is silent: nothing comes loose, the viper stays and the vault holds. From a cellar beside
   the fallen vault, dig toward it to haul its sand onto the plot above, however high that is. The
   last of it opens the tunnel. Every village can be won without digging.
-- You have 60 sips, and the cistern holds 30 more. A step costs 1, a steep climb or a kick 2, and
-  stepping onto the viper's plot (`~s~e`) 3 extra. The viper goes to where the last slide landed.
+- You have 60 sips, or what `--water` says, and the cistern holds 30 more, even past 99. A step
+  costs 1, a steep climb or a kick 2, and stepping onto the viper's plot (`~s~e`) 3 extra. The viper
+  goes to where the last slide landed.
 - Previews, `hint` and `undo` are free. A hint only digs if it sees no other way. `leave` at the
   gate ends the game.
 
@@ -69,12 +76,16 @@ In village 11, try `preview east`, `kick east`, `go B1` and `kick east`. `help` 
   seen and the turns to undo as they were. `undo` and `restart` bring back exactly the game and the
   walls from before those turns. No command ends the game but `quit`, or `leave` at the gate. Which
   command a line is read as is only tested.
+- *The flask* (src/seeds.stet, src/main.stet). A game starts with just the water that was asked for,
+  or 60, and `restart` gives back that same game. Giving a village another flask changes nothing
+  else in it, and a flask that its usual solution wins on is never refused by that step. Reading the
+  option, and that the village is the one for your seed, are only tested.
 
 **Checked on every start:** before you see a village, a solution is replayed under the real rules,
-and has to walk out with all four keepsakes, having found the cistern and never dug. It's proved
-that the game you're given passes this check, and is a new game with 60 sips. The replay's own loop
+on your flask, and has to walk out with all four keepsakes, having found the cistern and never dug.
+It's proved that the game you're given passes this check, and is a new game. The replay's own loop
 is only tested, and so is that the search for such a village ends. The compiler checks that the
-search can't read the clock, the system's random numbers or anything else but its seed.
+search can't read the clock, the system's random numbers or anything else but its seed and flask.
 
 **Only tested,** besides what's named above:
 - At many points of random games, above ground and below: the marks, heights, slopes and previews on
@@ -85,5 +96,7 @@ search can't read the clock, the system's random numbers or anything else but it
 - On chosen villages: that following hints wins, that they dig only if they see no other way, that a
   position keeps its hint, that the solution leaves 30 sips to spare, that a seed keeps its village,
   and the rest of what's drawn or said.
+- On chosen villages: that a flask is refused only if no way wins on it, and that following hints
+  wins on the smallest. The search for such a way isn't complete, so it could miss one.
 - That a hint comes within two seconds. The slowest that a random search found takes about half a
-  second.
+  second, or a second and a half with `--water 99`.

@@ -42,44 +42,42 @@ In village 11, try `preview east`, `kick east`, `go B1` and `kick east`. `help` 
   gate ends the game.
 
 ## How sure it is
-**Proved,** for every call that returns. That the game never crashes or hangs is only tested.
+**Proved,** for every call that returns. The proofs are about what happens in the game. Reading your
+commands and options, and everything that's printed, from the map to a note's name, are only tested.
+So is that the game never crashes or hangs.
 - *Sand.* No move, trip or undo creates or loses sand, counting what falls into the tunnel.
 - *Slides* (src/dune.stet). Every steep slope with sand on it can slide, and no other. A slide runs
   straight in the direction kicked, never uphill, until the ground rises or the village ends. It
   pours until the floor is bare or the two ends are within 1 of level, and the heap never ends up
   the higher one. The first to land on the cracked vault falls through it, and no other does. That
   slide carries just what it would have if the roof had held, so its ends needn't finish level.
-- *Kicks.* A kick leaves the game's dune changed by just the slide that the preview works out. No
-  other move but a dig shifts any sand. Putting the preview into words and onto the map is only
-  tested.
+- *Kicks.* A kick moves just the sand that its preview works out. Only kicks and digs move sand.
 - *Digs.* A dig is accepted just when you have the shovel, the sand is there, no shovelful is thrown
   too high and the water covers it. It moves just the sand that its preview works out, for 2 sips
-  each. It makes no slide, loosens nothing, leaves the viper and breaks no roof. The words of its
-  preview, its report and its refusals are only tested, and so is that it prints no note.
-- *The vault.* It caves in once at most, and blocks the tunnel just while fallen sand lies in it. Any
-  cellar next to it can haul. That those are the two that the tunnel joins to it is only tested.
+  each. It makes no slide, loosens nothing, leaves the viper and breaks no roof.
+- *The tunnel.* The vault caves in once at most, and blocks the tunnel just while fallen sand lies
+  in it. You can haul that sand from any cellar next to it. The tunnel joins its cellars in order,
+  with stairs at its two ends, provided that it doesn't cross itself. That it never crosses itself,
+  or doubles back beside the vault, is only tested.
 - *Notes* (src/boom.stet). Each length of slide has one note, and a longer slide has a lower one.
-  That this is the note which is printed is only tested.
 - *Single moves* (src/game.stet). A step, a kick, a dig or leaving is accepted just when it's legal
   and the water covers it. It takes you where it should, and costs what's listed above. The
   cistern gives its 30 sips once, as it's found, and nothing else changes the water. The viper moves
-  only to where a slide lands. The tunnel has stairs at its two ends and joins its cellars in order,
-  provided that it doesn't cross itself, which is only tested.
+  only to where a slide lands.
 - *Finds.* A thing comes loose at its own length of slide, and at no other time. It's found as soon
   as it's loose and you're on its bare floor or in its cellar, and never otherwise. Only `undo` or
   `restart` can take a find away. Which length goes with which thing is only tested.
-- *Trips* (src/route.stet). A trip moves no sand and shakes nothing loose, and one that's refused
-  changes nothing. That it arrives, takes the cheapest way, and is only refused for want of a way or
-  of water, is only tested.
-- *What's free* (src/session.stet). A preview, a hint, a line that isn't a command, a refused turn,
-  and any other command but a turn, `undo` or `restart`, all leave the game, the walls that you've
-  seen and the turns to undo as they were. `undo` and `restart` bring back exactly the game and the
-  walls from before those turns. No command ends the game but `quit`, or `leave` at the gate. Which
-  command a line is read as is only tested.
+- *Trips* (src/route.stet). A trip by `go` moves no sand and shakes nothing loose, and one that's
+  refused changes nothing. The rest is only tested: that it arrives by the cheapest way, costs just
+  that water, never walks you out of the gate, and is only refused for want of a way or of water.
+- *What's free* (src/session.stet). Only an accepted turn, `undo` or `restart` changes the game, the
+  walls that you've seen or the turns that you can undo. So previews, hints, typos and refused turns
+  cost nothing. `undo` and `restart` bring back exactly the game and the walls from before those
+  turns. Apart from trips, no command ends the game but `quit`, or `leave` at the gate.
 - *The flask* (src/seeds.stet, src/main.stet). A game starts with just the water that was asked for,
   or 60, and `restart` gives back that same game. Giving a village another flask changes nothing
-  else in it, and a flask that its usual solution wins on is never refused by that step. Reading the
-  option, and that the village is the one for your seed, are only tested.
+  else in it. That you get the village for your seed is only tested. It isn't proved that a refused
+  flask is too small, and sometimes it isn't: see below.
 
 **Checked on every start:** before you see a village, a solution is replayed under the real rules,
 on your flask, and has to walk out with all four keepsakes, having found the cistern and never dug.
@@ -97,6 +95,7 @@ search can't read the clock, the system's random numbers or anything else but it
   position keeps its hint, that the solution leaves 30 sips to spare, that a seed keeps its village,
   and the rest of what's drawn or said.
 - On chosen villages: that a flask is refused only if no way wins on it, and that following hints
-  wins on the smallest. The search for such a way isn't complete, so it could miss one.
+  wins on the smallest. About one village in 40 refuses a flask that could win it, and a village can
+  refuse one flask though it gives a smaller one. REVIEWS.md has the cases.
 - That a hint comes within two seconds. The slowest that a random search found takes about half a
-  second, or a second and a half with `--water 99`.
+  second, or the full two seconds with `--water 99`.

@@ -151,3 +151,10 @@ test "with no seed, a flask that no village is known for is a bad option" with s
   flask = each(1..=4)
   expect refusal("--water {flask}").contains("--water {flask} is too little: no village is known")
 }
+
+test "a stray `q` is only a mistyped command" with scenarios {
+  lines = "kick east,go B1,q,w,undo,exit"
+  expect sips("--seed 11", lines) == [60, 58, 57, 56, 57]
+  expect run("--seed 11", lines.replace(",", "\n")).stdout
+    .contains("\n\nThat isn't a command. `help` lists them.\n\n")
+}

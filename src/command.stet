@@ -120,3 +120,16 @@ expect parse("DIG e 2") == :act(:move(:dig(:east, 2)))
 expect parse(each("dig up", "dig 2", "dig e 0", "dig e -1", "dig e x", "dig e 1 1")) is none
 expect parse("p dig w") == :preview_dig(:west, 1) and parse("p dig e 2") == :preview_dig(:east, 2)
 expect parse(each("p dig", "p dig up", "p dig e 0", "p b2 dig e", "p dig e 1 1")) is none
+
+test "no slip of one key turns an everyday command into one that `undo` can't take back" {
+  turns = "n,s,e,w,d,u,north,south,east,west,down,up,c2,go c2,k e,kick east,dig e"
+  meant = each("{turns},,p,p e,preview,look,bag,undo,hint,help".split(',').map(line => "{line}"))
+  keys = List.filled_by(95, i => "{Char(u8(Int(' ') + i))}") + [""]
+  for at in 0..=meant.size {
+    // A key is added here, or takes the place of the right one, or the right one is missed.
+    for end in at..=min(at + 1, meant.size) {
+      slips = keys.map(key => "{meant[..at]}{key}{meant[end..]}")
+      expect slips.filter(slip => parse(slip) is some(:quit | :restart | :act(:move(:leave)))) == []
+    }
+  }
+}

@@ -32,6 +32,7 @@
 - With `--water` and no seed, the village is one that the flask can win. If 20 at random can't be
   won, as is likely below 10 sips, it's one of a dozen that are known to be thrifty. Below 5 sips,
   none is known, and the flask is refused.
+- `quit`, `exit`, `leave` and `restart` ask no question and can't be undone, so none has a shortcut.
 - Things are picked up without a command, even in the middle of a trip.
 - A trip by `go` is one turn, and isn't begun unless the water will cover it. It never goes out of
   its way to refill at the cistern.

@@ -59,7 +59,7 @@ pub fn parse(line: Str) -> Command? {
     ["undo" | "z", count] => :undo(try TurnCount.of(try count.to_int()))
     ["restart"] => :restart
     ["help" | "h" | "?"] => :help
-    ["quit" | "q" | "exit"] => :quit
+    ["quit" | "exit"] => :quit
     ["leave"] => :act(:move(:leave))
     ["kick" | "k", word] => :act(:move(:kick(try direction_named(word))))
     ["dig", word] => :act(:move(:dig(try direction_named(word), 1)))
@@ -113,6 +113,7 @@ test "an action reads back as it was spelled" (action: Action) {
 
 expect parse("  K  e ") == :act(:move(:kick(:east)))
 expect parse("c2") == :act(:go(Spot { plot: 8 }))
+expect parse(each("quit", "exit")) == :quit
 expect parse("p") == :list_slopes(none) and parse("p b1") == :list_slopes(1)
 expect parse("p s") == :preview(none, :south) and parse("preview B1 w") == :preview(1, :west)
 expect parse(each("kick", "kick up", "go", "go g9", "p a1 a2", "undo -1", "undo x", "dig")) is none

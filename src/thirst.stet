@@ -7,10 +7,10 @@ import ./village { Village }
 
 // It's false only if there's no way to recover everything, including the cistern, without digging.
 pub fn may_last(game: Game) -> Bool {
-  if game.progress(:cistern) == :found { return sips_to_finish(game) <= game.water }
+  if game.progress(:cistern) == :found { return may_finish(game, game.water) }
   not game.has_left
     and sips_to_cistern(game) <= game.water
-    and sips_to_finish(game) <= game.water + cistern_water
+    and may_finish(game, game.water + cistern_water)
 }
 
 fn sips_to_cistern(game: Game) -> Int {
@@ -19,29 +19,30 @@ fn sips_to_cistern(game: Game) -> Int {
 }
 
 // A kick sounds one note and bares one plot at most, but it may do both at once.
-fn sips_to_finish(game: Game) -> Int {
+fn may_finish(game: Game, sips: Int) -> Bool {
   notes = Thing.all.count(thing => game.progress(thing) == :wedged)
   buried = Thing.all.count(thing => {
     spot = game.village.hiding_place(thing)
     game.progress(thing) != :found and not spot.is_below and not game.dune.is_bare(spot.plot)
   })
 
-  kick_cost * max(notes, buried) + step_cost * steps_to_finish(game.village, game.at, game.things)
+  may_walk_out(game.village, game.at, game.things, sips - kick_cost * max(notes, buried))
 }
 
-// Returns the shortest walk to the gate that passes every thing that's still to be found.
-fn steps_to_finish(village: Village, from: Spot, things: [Progress; thing_count]) -> Int {
-  var fewest: Int? = none
+// Whether the sips cover a walk to the gate that passes every thing that's still to be found.
+fn may_walk_out(village: Village, from: Spot, things: [Progress; thing_count], sips: Int) -> Bool {
+  // No detour is shorter than going straight there.
+  if step_cost * steps_between(village, from, Spot { plot: village.gate }) > sips { return false }
   for thing in Thing.all {
     if things[Int(thing)] == :found { continue }
     var rest = things
     rest[Int(thing)] = :found
     next = village.hiding_place(thing)
-    steps = steps_between(village, from, next) + steps_to_finish(village, next, rest)
-    fewest = min(steps, fewest else steps)
+    sips_left = sips - step_cost * steps_between(village, from, next)
+    if may_walk_out(village, next, rest, sips_left) { return true }
   }
 
-  fewest else steps_between(village, from, Spot { plot: village.gate })
+  things.all(progress => progress == :found)
 }
 
 fn steps_between(village: Village, from: Spot, to: Spot) -> Int {

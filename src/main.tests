@@ -158,3 +158,20 @@ test "a stray `q` is only a mistyped command" with scenarios {
   expect run("--seed 11", lines.replace(",", "\n")).stdout
     .contains("\n\nThat isn't a command. `help` lists them.\n\n")
 }
+
+test "village 307, which starts on 27 sips, can be won on 28, and starts on 30" with scenarios {
+  set_time_limit(300s)
+  way = "a2,k e,b2,k e,d3,k e,d4,k e,e4,k n,c4,k e,go under e3,c2,k e,c1,k e,go under c3,f3,leave"
+  played = run("--seed 307 --water 28", way.replace(",", "\n"))
+  expect played.stderr == "" and played.stdout.contains("\nWater 28 ▮▮▮▮▮▮   keepsakes 0 of 4\n")
+  expect played.exit_code == 0 and played.stdout.ends_with("keepsakes 4 of 4\n")
+  expect sips("--seed 307 --water 30", "go A2,kick east,restart,quit") == [30, 29, 27, 30]
+}
+
+test "a refusal names the smallest flask that starts" with scenarios {
+  set_time_limit(120s)
+  (seed, flask, limit) = each((1, 1, 18), (30, 12, 13), (902, 15, 17))
+  expect refusal("--seed {seed} --water {flask}").contains(
+    "--water {flask} is too little: found no way to win village {seed} on it, but {limit} is enough"
+  )
+}

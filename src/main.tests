@@ -175,3 +175,15 @@ test "a refusal names the smallest flask that starts" with scenarios {
     "--water {flask} is too little: found no way to win village {seed} on it, but {limit} is enough"
   )
 }
+
+test "every refusal in a village names one limit, and just the flasks from there start"
+    with scenarios {
+  set_time_limit(120s)
+  village = "--seed {each(2..10)}"
+  named = refusal("{village} --water 1").cut_text(", but ").1?.cut(' ').0.to_int()
+  limit = named else panic("a refusal names a flask")
+  expect refusal("{village} --water {limit - 1}").contains(", but {limit} is enough")
+  for flask in [limit, limit + 1, limit + 2, 99] {
+    expect sips("{village} --water {flask}", "") == [flask]
+  }
+}

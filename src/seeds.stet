@@ -95,6 +95,13 @@ pub fn Puzzle.ample_flask(self) -> Flask {
   panic("the solution wins on its own flask")
 }
 
+// A village has one limit, which every refusal names. It gives just the flasks from there up.
+pub proof fn has_one_limit(usual: Puzzle, refused: Flask, flask: Flask) {
+  claim if usual.with_flask(refused) is none {
+    (usual.with_flask(flask) is not none) == (flask >= usual.ample_flask())
+  }
+}
+
 fn Puzzle.start_with(self, flask: Flask) -> Game { Game(@start.village, @start.dune, flask) }
 
 fn is_worth_playing(line: Line) -> Bool {

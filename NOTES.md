@@ -1,9 +1,7 @@
 # Notes
 
 ## Open questions
-- Should a flask that's too small to win with be allowed? The ticket offers 1 to 99 sips in any
-  village, but rule 5 says that every village can be won on the water I have, and none can on 1.
-  Rule 5 is kept, so such a flask is a bad option. Most villages need between 10 and 20 sips.
+None.
 
 ## Rules that must always hold
 1. Sand is never created or lost.
@@ -20,15 +18,17 @@
 10. A game that starts has exactly the water that I asked for, and `restart` gives me just that again.
 11. The flask changes nothing but the water. The map, the sand, the hiding places and the costs are
     the ones that the seed has without it.
+12. If a village gives me a flask, it gives me every larger one up to 99, and its refusal names the
+    smallest that it gives. By rule 5, a flask that's too small to win on is a bad option.
 
 ## Other rules
 - The boom is needed: a thing stays wedged until its own note has sounded, even on a bare floor.
 - A village is only offered if the solver's way takes at least 7 kicks and no digs, finds the
   cistern, and ends with 30 sips or more, on a flask of 60. Changing that search or a cost can
   therefore change a seed's village.
-- A flask is only given if a way is found that recovers everything on it, including the cistern,
-  without digging. That search is wide but not complete, so it could refuse a flask that would just
-  do. The refusal names a flask that's enough, which needn't be the smallest.
+- A village's limit is the smallest flask on which a way is found that recovers everything,
+  including the cistern, without digging. That search is wide but not complete, so changing it can
+  move a limit. A refusal or a tight flask may take some seconds, but 60 or more needs no search.
 - With `--water` and no seed, the village is one that the flask can win. If 20 at random can't be
   won, as is likely below 10 sips, it's one of a dozen that are known to be thrifty. Below 5 sips,
   none is known, and the flask is refused.

@@ -10,9 +10,10 @@ four keepsakes, and reach the gate before your water runs out.
     tmp/main --water 40     # start with 40 sips, not 60
 
 `--water N` takes a whole number from 1 to 99, with or without `--seed`, and changes nothing but the
-water. A flask that's too small to win the village is a bad option, and the message names one that's
-enough. Most villages need 10 to 20 sips, and a flask near that limit can take a few seconds to
-check. With no seed, you get a village that your flask can win, if it holds 5 sips or more.
+water. Each village has one limit, usually 10 to 20 sips. Every flask from there to 99 starts, and a
+smaller one is a bad option, whose message names the limit. The limit can be above what perfect play
+needs: village 902 can be won on 15, but starts on 17. A refusal or a tight flask can take some
+seconds. With no seed, you get a village that your flask can win, if it holds 5 sips or more.
 
 It reads and prints whole lines of UTF-8, 80 columns wide, and looks best in a window of 40 rows or
 more. It uses color on a terminal, unless NO_COLOR is set. It saves nothing.
@@ -76,8 +77,9 @@ So is that the game never crashes or hangs.
   turns. Apart from trips, no command ends the game but `quit`, or `leave` at the gate.
 - *The flask* (src/seeds.stet, src/main.stet). A game starts with just the water that was asked for,
   or 60, and `restart` gives back that same game. Giving a village another flask changes nothing
-  else in it. That you get the village for your seed is only tested. It isn't proved that a refused
-  flask is too small, and sometimes it isn't: see below.
+  else in it. A village that refuses a flask has one limit: it gives every flask from there to 99,
+  and none below. That the message prints this limit is only tested, and so is that you get the
+  village for your seed. It isn't proved that a refused flask is too small, and sometimes it isn't.
 
 **Checked on every start:** before you see a village, a solution is replayed under the real rules,
 on your flask, and has to walk out with all four keepsakes, having found the cistern and never dug.
@@ -95,7 +97,7 @@ search can't read the clock, the system's random numbers or anything else but it
   position keeps its hint, that the solution leaves 30 sips to spare, that a seed keeps its village,
   and the rest of what's drawn or said.
 - On chosen villages: that a flask is refused only if no way wins on it, and that following hints
-  wins on the smallest. About one village in 40 refuses a flask that could win it, and a village can
-  refuse one flask though it gives a smaller one. REVIEWS.md has the cases.
+  wins on the smallest. About one village in 40 refuses a flask that could win it. REVIEWS.md has
+  the cases.
 - That a hint comes within two seconds. The slowest that a random search found takes about half a
   second, or the full two seconds with `--water 99`.

@@ -2,9 +2,10 @@
 import random
 import ./command
 import ./dune { Dune, Slide }
-import ./game { Game, Move }
+import ./game { Flask, Game, Move }
 import ./grid { Direction, Plot, Spot, plot_count }
 import ./route { Action }
+import ./seeds { Puzzle }
 import ./village { Place, Village }
 
 pub fn plot(name: Str) -> Plot { grid.plot_named(name) else panic("a plot's name") }
@@ -17,6 +18,16 @@ pub fn turns(lines: Str) -> List<Action> {
     some(:act(action)) = command.parse(line) else panic("each line is a turn")
     action
   })
+}
+
+// Returns the smallest flask that the puzzle's own solution wins on. Another way may need less.
+pub fn ample_flask(puzzle: Puzzle) -> Flask {
+  for flask in 1..=puzzle.start.water {
+    start = Game(puzzle.start.village, puzzle.start.dune, flask)
+    if seeds.wins(start, puzzle.solution) { return flask }
+  }
+
+  panic("the solution wins on its own flask")
 }
 
 // Every row falls steeply, under 1 of sand, so a kick to the east bares its plot and slides to

@@ -28,7 +28,7 @@ fn fit_village(seed: Int, flask: Flask) -> Puzzle {
   usual = Puzzle(seed)
   usual.with_flask(flask) else fail refuse_flask(
     flask,
-    "found no way to win village {seed} on it, but {usual.ample_flask()} is enough",
+    "found no way to win village {seed} on it, but {usual.limit_above(flask)} is enough",
   )
 }
 
@@ -41,7 +41,9 @@ fn draw_village(flask: Flask) -> (Int, Puzzle) {
 
   for _ in 0..max_draws {
     seed = Random.below(random_seeds)
-    if Puzzle(seed).with_flask(flask) is some(puzzle) { return (seed, puzzle) }
+
+    // Drawing another village is quicker than searching this one on every smaller flask.
+    if Puzzle(seed).solved_on(flask) is some(puzzle) { return (seed, puzzle) }
   }
 
   seed = thrifty[Random.below(thrifty.size)]

@@ -127,6 +127,7 @@ test "a flask has to be a whole number from 1 to 99" with scenarios {
 }
 
 test "a flask that can't win the village is a bad option" with scenarios {
+  set_time_limit(120s)
   flask = each(1, 10)
   expect refusal("--seed 11 --water {flask}").contains(
     "--water {flask} is too little: found no way to win village 11 on it, but 18 is enough"
@@ -178,7 +179,7 @@ test "a refusal names the smallest flask that starts" with scenarios {
 
 test "every refusal in a village names one limit, and just the flasks from there start"
     with scenarios {
-  set_time_limit(120s)
+  set_time_limit(300s)
   village = "--seed {each(2..10)}"
   named = refusal("{village} --water 1").cut_text(", but ").1?.cut(' ').0.to_int()
   limit = named else panic("a refusal names a flask")

@@ -62,7 +62,8 @@ pub fn Puzzle.new(seed: Int) -> Puzzle uses nothing {
   }
 }
 
-// Returns the same village with another flask, or none if no way to win on it is found.
+// Returns the same village with another flask, or none if that's below the village's limit, which
+// is the smallest flask that a way to win is found on.
 pub fn Puzzle.with_flask(self, flask: Flask) -> Puzzle? uses nothing {
   claim if result is some(puzzle) {
     puzzle.start.is_fresh(flask)
@@ -76,6 +77,35 @@ pub fn Puzzle.with_flask(self, flask: Flask) -> Puzzle? uses nothing {
   }
 
   claim if flask == @start.water { result == self }
+  claim if @solved_on(flask) is some(puzzle) { result == puzzle }
+  claim (result is none) == every searched in 1..=flask { @solved_on(searched) is none }
+
+  // The search can miss on one flask a way that it finds on a smaller one.
+  for searched in reverse 1..flask + 1 {
+    found = @solved_on(searched) else continue
+    start = @start_with(flask)
+    if not wins(start, found.solution) { panic("a way that wins still wins with more water") }
+    return Puzzle { start, solution: found.solution }
+  }
+
+  none
+}
+
+// Returns the village's limit, given a flask that it has refused. That saves searching those again.
+pub fn Puzzle.limit_above(self, refused: Flask) -> Flask {
+  claim result > refused and @solved_on(result) is not none
+  claim every flask in refused + 1..result { @solved_on(flask) is none }
+
+  for flask in refused + 1..=@start.water {
+    if @solved_on(flask) is not none { return flask }
+  }
+
+  panic("the solution wins on its own flask")
+}
+
+// Looks for a way on just this flask. If it finds one, that's the puzzle that `with_flask` gives.
+pub fn Puzzle.solved_on(self, flask: Flask) -> Puzzle? uses nothing {
+  claim if result is some(puzzle) { puzzle.start == @start_with(flask) }
 
   start = @start_with(flask)
   if wins(start, @solution) { return Puzzle { start, solution: @solution } }
@@ -86,19 +116,12 @@ pub fn Puzzle.with_flask(self, flask: Flask) -> Puzzle? uses nothing {
   Puzzle { start, solution: line.actions }
 }
 
-// Returns the smallest flask that the solution wins on. Another way may need less.
-pub fn Puzzle.ample_flask(self) -> Flask {
-  for flask in 1..=@start.water {
-    if wins(@start_with(flask), @solution) { return flask }
-  }
-
-  panic("the solution wins on its own flask")
-}
-
 // A village has one limit, which every refusal names. It gives just the flasks from there up.
 pub proof fn has_one_limit(usual: Puzzle, refused: Flask, flask: Flask) {
-  claim if usual.with_flask(refused) is none {
-    (usual.with_flask(flask) is not none) == (flask >= usual.ample_flask())
+  claim if usual.with_flask(refused) returns none
+      and usual.limit_above(refused) returns limit
+      and usual.with_flask(flask) returns given {
+    (given is not none) == (flask >= limit)
   }
 }
 

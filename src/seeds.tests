@@ -1,5 +1,5 @@
 import ./boom { Thing }
-import ./fixtures { staircase, turns }
+import ./fixtures { ample_flask, staircase, turns }
 
 test "a seed's village gives up everything, and lets you walk out" {
   set_time_limit(120s)
@@ -51,14 +51,11 @@ test "the replay rejects a way that digs" {
 test "a flask changes nothing but the water, and is only given if it wins" {
   set_time_limit(120s)
   usual = Puzzle(11)
-  expect usual.with_flask(60) == usual and usual.ample_flask() == 18
-  for flask in 1..=99 {
-    puzzle = usual.with_flask(flask) else {
-      expect flask < 18
-      continue
-    }
-
-    expect flask >= 18 and puzzle.start.water == flask and wins(puzzle.start, puzzle.solution)
+  expect usual.with_flask(60) == usual and ample_flask(usual) == 18
+  expect usual.with_flask(17) is none  // By `has_one_limit`, so is every smaller flask.
+  for flask in 18..=99 {
+    puzzle = usual.with_flask(flask) else panic("village 11 can be won on {flask}")
+    expect puzzle.start.water == flask and wins(puzzle.start, puzzle.solution)
     expect Game(puzzle.start.village, puzzle.start.dune) == usual.start
   }
 }
@@ -68,8 +65,9 @@ test "a flask that's too small for the solution is given just when another way w
   set_time_limit(120s)
   (seed, least) = each((1, 18), (3, 11), (4, 15), (5, 13), (9, 11), (20, 10), (24, 16), (30, 13))
   usual = Puzzle(seed)
-  expect usual.ample_flask() > least and usual.with_flask(least - 1) is none
-  for flask in least..=usual.ample_flask() {
+  expect ample_flask(usual) > least and usual.with_flask(least - 1) is none
+  expect usual.limit_above(least - 1) == least
+  for flask in least..=ample_flask(usual) {
     puzzle = usual.with_flask(flask) else panic("village {seed} can be won on {flask}")
     expect puzzle.start.water == flask and wins(puzzle.start, puzzle.solution)
   }

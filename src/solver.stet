@@ -9,8 +9,8 @@ import ./thirst
 
 const beam_width = 40
 
-// A flask is refused if all of these miss. In villages 0 to 199, the widest found a way on every
-// flask that a complete search could win on, where a width of 3,000 missed two.
+// These decide a village's limit. In villages 0 to 199, the widest found a way on every flask that
+// a complete search could win on, where a width of 3,000 missed two.
 const thorough_widths = [100, 1_000, 10_000]
 
 // What progress is worth, in sips of water.

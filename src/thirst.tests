@@ -1,11 +1,11 @@
-import ./fixtures { staircase, turns }
+import ./fixtures { ample_flask, staircase, turns }
 import ./seeds { Puzzle }
 import ./route
 
 test "no game along a way that wins is given up, even on the least water for that way" {
   set_time_limit(120s)
   usual = Puzzle(each(0..12))
-  var game = Game(usual.start.village, usual.start.dune, usual.ample_flask())
+  var game = Game(usual.start.village, usual.start.dune, ample_flask(usual))
   expect may_last(game)
   for action in usual.solution {
     _ = route.perform(edit game, action)

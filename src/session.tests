@@ -1,6 +1,7 @@
 import random
 import ./boom { Thing }
 import ./fixtures { ramble, staircase, under }
+import ./game { Flask }
 import ./grid { Spot, plot_count }
 import ./seeds { Puzzle }
 import ./solver
@@ -645,4 +646,28 @@ test "a hint reckons with the water that you really have" {
   expect session.advice() == "undo 1"  // The step south is on the way, and the step back isn't.
   var usual_session = visit(11, ["south", "north"])
   expect not usual_session.advice().starts_with("undo")
+}
+
+fn played(seed: Int, flask: Flask, lines: Str) -> Session {
+  puzzle = Puzzle(seed).with_flask(flask) else panic("the flask is enough")
+  var session = Session(puzzle.start, puzzle.solution)
+  for line in lines.split(',') { _ = session.respond(line) }
+  session
+}
+
+test "a hint doesn't take back a turn that its own way begins with" {
+  set_time_limit(120s)
+  var session = played(571, 60, "go C2,go B1,k e,go D1,k e,go D3,k e,go A2,k e")
+  expect session.advice() == "go C3" and session.advice() == "go C3"
+
+  session = played(1884, 30, "go E4,k e,go B4,k e")
+  turn = session.advice()
+  expect not turn.starts_with("undo") and session.advice() == turn
+}
+
+test "a hint doesn't take back more turns than its own way needs" {
+  set_time_limit(120s)
+  lines = "d4,k e,c4,k e,a2,k e,f4,k n,a1,k e,go under c3,a4,b1,k e,c2,k e"
+  var session = played(1433, 60, lines)
+  expect session.advice() == "undo 2" and session.advice() == "undo 2"
 }

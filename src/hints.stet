@@ -17,9 +17,30 @@ pub fn Hints.new(start: Game, solution: [Action]) -> Hints {
   Hints { given: Map(), without_digs, with_digs: Ways { digging: :with_digs } }
 }
 
+pub type Advice = play(Action) | undo(Int)
+
+// Takes each position that the player has been through, from the start to where they stand.
+pub fn Hints.advise(edit self, games: [Game]) -> Advice {
+  for at, game in reverse games {
+    turn = @next_turn(game) else continue
+    return if at == games.size - 1 { :play(turn) } else { :undo(games.size - 1 - at) }
+  }
+
+  panic("the solution wins from the start")
+}
+
+// Asking again gives the same answer, whatever was asked before. Claims can't call `advise` itself.
+pub fn is_steady(hints: Hints, games: [Game]) -> Bool {
+  claim result
+
+  var asked = copy hints
+  first = asked.advise(games)
+  asked.advise(games) == first
+}
+
 // Returns none if no way to win can be seen. Even partway along a way with digs, it looks for one
 // without them first.
-pub fn Hints.next_turn(edit self, game: Game) -> Action? {
+fn Hints.next_turn(edit self, game: Game) -> Action? {
   if not @given.has(game) {
     @given[game] = try (@without_digs.next_turn(game) else @with_digs.next_turn(game))
   }

@@ -104,6 +104,9 @@ pub fn Session.respond(edit self, line: Str) -> Page {
   // Nothing that you type loses a find, unless you ask to go back.
   claim command.parse(line) is some(:undo(_) | :restart) or @game.keeps_finds_of(old @game)
 
+  // Nothing but asking for a hint changes what the hints have seen.
+  claim command.parse(line) is some(:hint) or identical(@hints, old @hints)
+
   // Nothing is saved, so only quitting or walking out may end a sitting.
   claim @is_over() == (old @has_quit or command.parse(line) is some(:quit) or @game.has_left)
 
@@ -213,19 +216,10 @@ fn Session.take_back(edit self, edit page: Page, count: Size) {
 }
 
 fn Session.hint(edit self, edit page: Page) {
-  advice = match @hints.next_turn(@game) {
-    some(action) => "`{command.spell(action)}`."
-    none => "I can't see a way from here. There's one after `undo {@turns_astray()}`."
+  advice = match @hints.advise(@turns.map(turn => turn.before) + [@game]) {
+    :play(action) => "`{command.spell(action)}`."
+    :undo(count) => "I can't see a way from here. There's one after `undo {count}`."
   }
 
   page.say("Papa would say: {advice}")
-}
-
-// Returns the fewest turns to take back before a way to win can be seen.
-fn Session.turns_astray(edit self) -> Int {
-  for kept, turn in reverse @turns {
-    if @hints.next_turn(turn.before) is not none { return @turns.size - kept }
-  }
-
-  panic("the solution wins from the start")
 }

@@ -671,3 +671,32 @@ test "a hint doesn't take back more turns than its own way needs" {
   var session = played(1433, 60, lines)
   expect session.advice() == "undo 2" and session.advice() == "undo 2"
 }
+
+// Asks twice. If that's to undo, expects the next hint to lead somewhere that you haven't just
+// been.
+fn check_hint(take session: Session) {
+  advice = session.advice()
+  expect session.advice() == advice
+  if not advice.starts_with("undo") { return }
+
+  visited = session.turns.map(turn => turn.before) + [session.game]
+  _ = session.respond(advice)
+  turn = session.advice()
+  _ = session.respond(turn)
+  expect not turn.starts_with("undo") and not visited.has(session.game)
+}
+
+// The search is likeliest to change its mind about a player who is on a way that it hasn't shown.
+test "on a way of your own or off it, a hint holds, and never has you undo a turn to replay it" {
+  set_time_limit(120s)
+  seed = each(0..32)
+  var session = Session(astray(seed).game, []), rng = random.new(seed)
+  way = solver.solve(session.game) else return
+  for action in way.actions {
+    var wayward = copy session
+    wayward.blunder(edit rng, 4)
+    check_hint(session)
+    check_hint(wayward)
+    _ = session.respond(command.spell(action))
+  }
+}

@@ -20,6 +20,7 @@ None.
     the ones that the seed has without it.
 12. If a village gives me a flask, it gives me every larger one up to 99, and its refusal names the
     smallest that it gives. By rule 5, a flask that's too small to win on is a bad option.
+13. Asking for a hint again, with no turn, undo or restart between, gives the same answer.
 
 ## Other rules
 - The boom is needed: a thing stays wedged until its own note has sounded, even on a bare floor.
@@ -57,6 +58,6 @@ None.
   the shovel first, before it advises an undo. It answers within two seconds.
 - Once a hint has named a turn for a position, that position keeps it, however you get there.
 - A hint's search can miss a way to win. It then names the fewest turns to undo for a way it can see,
-  with digs or without.
+  with digs or without. After that undo, the next hint is never the turn that was played from there.
 - The end of input ends the game with exit code 0, and a bad option exits with 2. Input that can't
   be read exits with 1, and output that can't be written with 101, or 141 for a closed pipe.

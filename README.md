@@ -39,8 +39,9 @@ In village 11, try `preview east`, `kick east`, `go B1` and `kick east`. `help` 
 - You have 60 sips, or what `--water` says, and the cistern holds 30 more, even past 99. A step
   costs 1, a steep climb or a kick 2, and stepping onto the viper's plot (`~s~e`) 3 extra. The viper
   goes to where the last slide landed.
-- Previews, `hint` and `undo` are free. A hint only digs if it sees no other way. `leave` at the
-  gate ends the game.
+- Previews, `hint` and `undo` are free. A hint only digs if it sees no other way. It can miss a way,
+  so a game can sometimes be won without the undo that it advises.
+- `leave` at the gate ends the game.
 
 ## How sure it is
 **Proved,** for every call that returns. The proofs are about what happens in the game. Reading your
@@ -75,6 +76,9 @@ So is that the game never crashes or hangs.
   walls that you've seen or the turns that you can undo. So previews, hints, typos and refused turns
   cost nothing. `undo` and `restart` bring back exactly the game and the walls from before those
   turns. Apart from trips, no command ends the game but `quit`, or `leave` at the gate.
+- *Hints* (src/hints.stet). Asked twice about the same turns, a hint chooses the same advice, and no
+  other command changes what the hints have seen. That it's asked about the turns that you really
+  took, and that its advice is good, are only tested.
 - *The flask* (src/seeds.stet, src/main.stet). A game starts with just the water that was asked for,
   or 60, and `restart` gives back that same game. Giving a village another flask changes nothing
   else in it. A village that refuses a flask has one limit: it gives every flask from there to 99,
@@ -94,8 +98,9 @@ search can't read the clock, the system's random numbers or anything else but it
 - On random seeds: how a village is laid out, that its things hide apart, how real walls replace the
   crayon, and that the commands which the welcome suggests work.
 - On chosen villages: that following hints wins, that they dig only if they see no other way, that a
-  position keeps its hint, that the solution leaves 30 sips to spare, that a seed keeps its village,
-  and the rest of what's drawn or said.
+  position keeps its hint, that an advised undo is never followed by the turn that it took back,
+  that the solution leaves 30 sips to spare, that a seed keeps its village, and the rest of what's
+  drawn or said.
 - On chosen villages: that a flask is refused only if no way wins on it, and that following hints
   wins on the smallest. About one village in 40 refuses a flask that could win it. REVIEWS.md has
   the cases.

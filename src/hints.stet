@@ -21,12 +21,9 @@ pub type Advice = play(Action) | undo(Int)
 
 // Takes each position that the player has been through, from the start to where they stand.
 pub fn Hints.advise(edit self, games: [Game]) -> Advice {
-  for at, game in reverse games {
-    turn = @next_turn(game) else continue
-    return if at == games.size - 1 { :play(turn) } else { :undo(games.size - 1 - at) }
-  }
-
-  panic("the solution wins from the start")
+  at = @last_with_way(games)
+  if at < games.size - 1 { return :undo(games.size - 1 - at) }
+  :play(@given.get(games[at]) else panic("this position has its hint"))
 }
 
 // Asking again gives the same answer, whatever was asked before. Claims can't call `advise` itself.
@@ -38,9 +35,70 @@ pub fn is_steady(hints: Hints, games: [Game]) -> Bool {
   asked.advise(games) == first
 }
 
+// Whether this position has its hint, and no way can be seen from any later one.
+spec fn Hints.is_last_with_way(self, games: [Game], at: Int) -> Bool {
+  0 <= at < games.size and @given.has(games[at]) and every later in at + 1..games.size {
+    not @knows_way(games[later]) and @search_misses(games[later])
+  }
+}
+
+spec fn Hints.search_misses(self, game: Game) -> Bool {
+  solver.solve(game, @without_digs.digging) is none
+    and solver.solve(game, @with_digs.digging) is none
+}
+
+fn Hints.last_with_way(edit self, games: [Game]) -> Int {
+  claim @is_last_with_way(games, result)
+  claim every at in 0..games.size {
+    if (old self).is_last_with_way(games, at) { result == at and identical(self, old self) }
+  }
+
+  var at = @search_back(games)
+
+  // A way that was only just found may lead through or past a later position, where the search
+  // had missed it.
+  while games.find_last_where(game => @knows_way(game)) is some(later) and later > at {
+    invariant 0 <= at < games.size and @given.has(games[at])
+    invariant every i in at + 1..games.size { @search_misses(games[i]) }
+    invariant every i in 0..games.size {
+      if (old self).is_last_with_way(games, i) { at == i and identical(self, old self) }
+    }
+
+    at = later
+    _ = @next_turn(games[at]) else panic("a way is known from there")
+  }
+
+  at
+}
+
+// Searches from each position, latest first, until it sees a way.
+fn Hints.search_back(edit self, games: [Game]) -> Int {
+  for at, game in reverse games {
+    invariant identical(self, old self)
+    invariant every later in at..games.size {
+      not @knows_way(games[later]) and @search_misses(games[later])
+    }
+
+    if @next_turn(game) is not none { return at }
+  }
+
+  panic("the solution wins from the start")
+}
+
+// Whether a way to win can be seen without searching.
+fn Hints.knows_way(self, game: Game) -> Bool {
+  @given.has(game) or @without_digs.knows_way(game) or @with_digs.knows_way(game)
+}
+
 // Returns none if no way to win can be seen. Even partway along a way with digs, it looks for one
 // without them first.
 fn Hints.next_turn(edit self, game: Game) -> Action? {
+  claim (result is none) == (not (old self).knows_way(game) and (old self).search_misses(game))
+  claim result == @given.get(game)
+  claim if result is none or (old @given).has(game) { identical(self, old self) }
+  claim @without_digs.digging == old @without_digs.digging
+    and @with_digs.digging == old @with_digs.digging
+
   if not @given.has(game) {
     @given[game] = try (@without_digs.next_turn(game) else @with_digs.next_turn(game))
   }
@@ -52,21 +110,35 @@ fn Hints.next_turn(edit self, game: Game) -> Action? {
 type Ways { digging: Digging, next_turns: Map<Game, Action> = Map() }
 
 fn Ways.next_turn(edit self, game: Game) -> Action? {
+  claim (result is none)
+    == (not (old self).knows_way(game) and solver.solve(game, @digging) is none)
+  claim if result is none { identical(self, old self) }
+  claim @digging == old @digging
+
   if not @next_turns.has(game) { @remember(game, try @find_way(game)) }
-  @next_turns.get(game)
+  @next_turns.get(game) else panic("a way has a first turn")
+}
+
+fn Ways.knows_way(self, game: Game) -> Bool {
+  @next_turns.has(game) or @trip_to_way(game) is not none
 }
 
 // Returns a trip to a remembered position if there is one, and otherwise a whole new way to win.
 fn Ways.find_way(self, game: Game) -> List<Action>? {
+  if @trip_to_way(game) is some(spot) { return [:go(spot)] }
+  solver.solve(game, @digging)?.actions
+}
+
+fn Ways.trip_to_way(self, game: Game) -> Spot? {
   routes = Routes(game)
   for plot in 0..plot_count {
     for spot in [Spot { plot }, Spot { plot, is_below: true }] {
       there = routes.travel(game, spot) catch _ { continue }
-      if @next_turns.has(there) { return [:go(spot)] }
+      if @next_turns.has(there) { return spot }
     }
   }
 
-  solver.solve(game, @digging)?.actions
+  none
 }
 
 fn Ways.remember(edit self, start: Game, way: [Action]) {

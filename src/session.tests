@@ -700,3 +700,19 @@ test "on a way of your own or off it, a hint holds, and never has you undo a tur
     _ = session.respond(command.spell(action))
   }
 }
+
+// Returns the things that an answer says were found, in its order.
+fn finds_in(report: Str) -> List<Thing> {
+  report.split_text("You have found ").filter_map(
+    rest => Thing.all.first_where(thing => rest.starts_with("{story.title_of(thing)}, and "))
+  )
+}
+
+test "a trip past the cistern to the shovel tells of the cistern first, though the bag doesn't" {
+  var session = visit(11, ["go A4", "k e", "go C4", "k e"])
+  expect finds_in(session.say("go under C3")) == [Thing.cistern, Thing.shovel]
+  expect session.say("bag")
+      .cut_text(story.explanation(:shovel)).1
+      ?.contains(story.explanation(:cistern))
+    == true
+}

@@ -716,3 +716,38 @@ test "a trip past the cistern to the shovel tells of the cistern first, though t
       ?.contains(story.explanation(:cistern))
     == true
 }
+
+// Expects a trip to tell each of its finds, so that stopping at any of them would have found just
+// those told so far. Returns them.
+fn check_finds(game: Game, spot: Spot) -> List<Thing> {
+  var session = Session(game, [])
+  told = finds_in(session.say(command.spell(:go(spot))))
+  expect Set.of(told) == found_between(game, session.game)
+  for i, thing in told {
+    there = outcome(game, :go(game.village.hiding_place(thing))) else panic("it was on the way")
+    expect Set.of(told[..i + 1]) == found_between(game, there)
+  }
+
+  told
+}
+
+fn found_between(before: Game, after: Game) -> Set<Thing> {
+  Set.of(Thing.all.filter(thing => after.progress(thing) != before.progress(thing)))
+}
+
+test "any trip tells its finds in the order that you come to them" {
+  set_time_limit(120s)
+  var orders = Set<List<Thing>>()
+  for seed in 0..200 {
+    for game in ramble(seed) {
+      loose = Thing.all.filter(thing => game.progress(thing) == :heard)
+      if loose.size < 2 { continue }
+      for thing in loose {
+        orders.add(check_finds(game, game.village.hiding_place(thing)))
+      }
+    }
+  }
+
+  expect orders.has([Thing.shovel, Thing.cistern]) and orders.has([Thing.cistern, Thing.shovel])
+  expect orders.has([Thing.bell, Thing.teacups]) and orders.any(order => order.size > 2)
+}

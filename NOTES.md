@@ -34,7 +34,8 @@ None.
   won, as is likely below 10 sips, it's one of a dozen that are known to be thrifty. Below 5 sips,
   none is known, and the flask is refused.
 - `quit`, `exit`, `leave` and `restart` ask no question and can't be undone, so none has a shortcut.
-- Things are picked up without a command, even in the middle of a trip.
+- Things are picked up without a command, even in the middle of a trip, which tells of them in the
+  order that it came to them. The bag lists them by their length of slide.
 - A trip by `go` is one turn, and isn't begun unless the water will cover it. It never goes out of
   its way to refill at the cistern.
 - The map only draws an arrow down a steep slope that has sand to slide.

@@ -93,8 +93,8 @@ search can't read the clock, the system's random numbers or anything else but it
 
 **Only tested,** besides what's named above:
 - At many points of random games, above ground and below: the marks, heights, slopes and previews on
-  the map, what's said of slides, digs, tremors, places and things, and that every line fits 80
-  columns.
+  the map, what's said of slides, digs, tremors, places and things, the order of a trip's finds, and
+  that every line fits 80 columns.
 - On random seeds: how a village is laid out, that its things hide apart, how real walls replace the
   crayon, and that the commands which the welcome suggests work.
 - On chosen villages: that following hints wins, that they dig only if they see no other way, that a

@@ -4,6 +4,7 @@ import ./dune { Dig, Slide }
 import ./game { Game, Refusal, water_for }
 import ./grid { Direction, Plot, Spot }
 import ./page { Page }
+import ./route { Routes }
 import ./story
 import ./walls { Walls }
 
@@ -109,8 +110,14 @@ pub fn tell_tremor(edit page: Page, game: Game, thing: Thing) {
 }
 
 pub fn tell_finds(edit page: Page, before: Game, after: Game) {
-  finds =
+  var finds =
     Thing.all.filter(thing => before.progress(thing) != :found and after.progress(thing) == :found)
+
+  // A trip takes the cheapest way, so what's cheaper to reach is met sooner.
+  routes = Routes(before)
+  finds.sort_by_int(
+    thing => routes.cost_to(before.village.hiding_place(thing)) else panic("you got there")
+  )
   for thing in finds {
     page.skip_line()
     page.say("You have found {story.title_of(thing)}, and {story.mistake(thing)}.", :green)

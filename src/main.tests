@@ -188,3 +188,14 @@ test "every refusal in a village names one limit, and just the flasks from there
     expect sips("{village} --water {flask}", "") == [flask]
   }
 }
+
+test "on a terminal of 16 colors, the sand and the heights are plain yellow" with scenarios {
+  scenarios.run(main, autostart: false, () => {
+    game = start_command("--seed 11", has_terminal: true)  // Its TERM is xterm.
+    game.type_text("quit\r")
+    expect game.wait_for_exit(1m) == 0
+    for sand in ["20 ░░→", "Under each place", "  → east: 2 sand slides"] {
+      expect game.stdout().contains("\u{1b}[0;33m{sand}")
+    }
+  })
+}

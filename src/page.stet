@@ -81,3 +81,15 @@ test "a quoted line is kept as it is if it fits, and otherwise wraps without los
   expect page.text().lines().all(row => row.char_count() <= width)
   expect page.text().words().list() == line.words().list()
 }
+
+fn code_of(ink: Ink, palette: colors.ColorSupport) -> Text {
+  var page = Page()
+  page.say("x", ink)
+  page.text(palette).cut('x').0
+}
+
+test "of 16 colors, only the red ink looks like a warning" {
+  ink = each(Ink.all)
+  is_red = ["31", "91"].any(red => code_of(ink, :ansi16).contains(red))
+  expect is_red == (ink == :red)
+}

@@ -39,6 +39,7 @@ None.
 - A trip by `go` is one turn, and isn't begun unless the water will cover it. It never goes out of
   its way to refill at the cistern.
 - The map only draws an arrow down a steep slope that has sand to slide.
+- On a terminal of 16 colors, all that's in the sand's color is plain yellow (code 33).
 - Running dry doesn't end the program, so that turns can still be taken back.
 - Undo takes back finds, and the map's marks and walls too. Burying a place again doesn't hide its
   real walls.

@@ -21,6 +21,11 @@ pub table Ink | style: tui.Style {
   marker      | tui.Style { bold: true, reverse: true }
 }
 
+// Of 16 colors, the nearest to sand is red, which would look like a warning.
+fn Ink.style_in(self, palette: colors.ColorSupport) -> tui.Style {
+  if self == :sand and palette == :ansi16 { tui.Style { color: :yellow } } else { @style }
+}
+
 pub data Span { text: Text, ink: Ink = :plain }
 
 pub type Page { lines: List<List<Span>> }
@@ -59,7 +64,7 @@ fn wrapped(text: Str, columns: Int) -> List<Text> {
 pub fn Page.text(self, palette: colors.ColorSupport = :plain) -> Text {
   lines = @lines.map(
     spans => tui.format_runs(
-      spans.map(span => tui.Run { text: span.text, style: span.ink.style }),
+      spans.map(span => tui.Run { text: span.text, style: span.ink.style_in(palette) }),
       palette,
     )
   )
@@ -92,4 +97,10 @@ test "of 16 colors, only the red ink looks like a warning" {
   ink = each(Ink.all)
   is_red = ["31", "91"].any(red => code_of(ink, :ansi16).contains(red))
   expect is_red == (ink == :red)
+}
+
+test "sand is yellow of 16 colors, tan of more, and has no color where there's none" {
+  expect code_of(:sand, :ansi16) == "\u{1b}[0;33m"
+  expect code_of(:sand, each(:ansi256, :true_color)) == "\u{1b}[0;38;5;137m"
+  expect code_of(:sand, :no_color) == "\u{1b}[0m" and code_of(:sand, :plain) == ""
 }

@@ -44,8 +44,9 @@ None.
 - Undo takes back finds, and the map's marks and walls too. Burying a place again doesn't hide its
   real walls.
 - A slide shows the real walls where it starts, and the roofs that it runs over. A dig shows your
-  plot's walls, and hauling from the vault shows none. A place gets its real name, on the map and in
-  the text, once it has been bare.
+  plot's walls, and hauling from the vault shows none. The map gives a place its real name once it
+  has been bare. The text gives it even while it's buried, except that the three neighbors under the
+  big house are called your house until they have been bare.
 - The tunnel's map marks only what's in its cellars. A slide's preview from a cellar shows the
   surface, with every mark, and with you as `[YOU▼]`.
 - The gate lets you out however deep it's buried, and with any number of keepsakes.

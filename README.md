@@ -105,4 +105,4 @@ search can't read the clock, the system's random numbers or anything else but it
   wins on the smallest. About one village in 40 refuses a flask that could win it. REVIEWS.md has
   the cases.
 - That a hint comes within two seconds. The slowest that a random search found takes about half a
-  second, or the full two seconds with `--water 99`.
+  second, or a little over one with `--water 99`.

@@ -45,7 +45,7 @@ fn search(game: Game, digging: Digging, width: Int, is_hopeful: fn(Game) -> Bool
   while not beam.is_empty() {
     wins = beam.filter_map(line => walk_out(line)).filter(line => is_hopeful(line.game))
     if wins.max_by(line => line.game.water) is some(best) { return best }
-    hopeful = beam.flat_map(line => {
+    hopeful = beam.map(line => {
       var lines = next_lines(line, digging)
       lines.retain(next => is_hopeful(next.game))
       lines
@@ -57,10 +57,19 @@ fn search(game: Game, digging: Digging, width: Int, is_hopeful: fn(Game) -> Bool
   none
 }
 
+// Returns the line with one more turn. Joining with `+` would allocate twice, in the hottest loop.
+fn Line.then(self, action: Action, take game: Game) -> Line {
+  var actions = List<Action>()
+  actions.reserve(@actions.size + 1)
+  actions.extend(@actions)
+  actions.push(action)
+  Line { game, actions }
+}
+
 fn Line.trip(self, routes: Routes, spot: Spot) -> Line? {
   if spot == @game.at { return self }
   game = routes.travel(@game, spot) catch _ { return none }
-  Line { game, actions: @actions + [Action.go(spot)] }
+  @then(:go(spot), game)
 }
 
 fn walk_out(line: Line) -> Line? {
@@ -82,7 +91,7 @@ fn next_lines(line: Line, digging: Digging) -> List<Line> {
     for direction in slopes {
       var game = there.game
       _ = game.play(:kick(direction)) catch _ { continue }
-      lines.push(Line { game, actions: there.actions + [Action.move(:kick(direction))] })
+      lines.push(there.then(:move(:kick(direction)), game))
     }
   }
 
@@ -112,7 +121,7 @@ fn digs_from(line: Line) -> List<Line> {
       var game = line.game
       _ = game.play(:dig(direction, count)) catch _ { break }
       if not is_worth_digging(line.game, game) { continue }
-      lines.push(Line { game, actions: line.actions + [Action.move(:dig(direction, count))] })
+      lines.push(line.then(:move(:dig(direction, count)), game))
     }
   }
 
@@ -153,10 +162,16 @@ fn can_sound(game: Game, thing: Thing) -> Bool {
 }
 
 // Of games that differ only in their water or their viper, this keeps the best.
-fn most_promising(take lines: List<Line>, digging: Digging, width: Int) -> List<Line> {
-  lines.sort_by_int(line => -promise(line.game, digging))
+fn most_promising(groups: [List<Line>], digging: Digging, width: Int) -> List<Line> {
+  // Lines are large and few are kept, so they're ranked where they lie.
+  var ranked = List<read Line>()
+  for lines in groups {
+    for line in lines { ranked.push(line) }
+  }
+
+  ranked.sort_by_int(line => -promise(line.game, digging))
   var kept = List<Line>(), seen = Set<(Spot, [Progress; thing_count], Dune)>()
-  for line in take lines {
+  for line in ranked {
     if kept.size == width { break }
     if seen.add((line.game.at, line.game.things, line.game.dune)) { kept.push(line) }
   }

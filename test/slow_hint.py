@@ -31,3 +31,9 @@ assert seconds < 2 or seconds < sum(play(seed, [])[1] for seed in range(20)), se
 output, seconds = play(294, SPOILING + PACING + list("sn" * 40) + ["hint"], ["--water", "99"])
 assert output.endswith("There's one after `undo 109`.\n\n"), output[-200:]
 assert seconds < 2 or seconds < sum(play(seed, [])[1] for seed in range(40)), seconds
+
+# This was the slowest of 445 such games that a reviewer tried.
+spoiling = "go B1,k e,go C2,k s,k s,k e".split(",")
+output, seconds = play(1212, spoiling + list("sn" * 44) + ["hint"], ["--water", "99"])
+assert output.endswith("There's one after `undo 89`.\n\n"), output[-200:]
+assert seconds < 2 or seconds < sum(play(seed, [])[1] for seed in range(40)), seconds

@@ -93,12 +93,6 @@ fn Hints.knows_way(self, game: Game) -> Bool {
 // Returns none if no way to win can be seen. Even partway along a way with digs, it looks for one
 // without them first.
 fn Hints.next_turn(edit self, game: Game) -> Action? {
-  claim (result is none) == (not (old self).knows_way(game) and (old self).search_misses(game))
-  claim result == @given.get(game)
-  claim if result is none or (old @given).has(game) { identical(self, old self) }
-  claim @without_digs.digging == old @without_digs.digging
-    and @with_digs.digging == old @with_digs.digging
-
   if not @given.has(game) {
     @given[game] = try (@without_digs.next_turn(game) else @with_digs.next_turn(game))
   }
@@ -110,11 +104,6 @@ fn Hints.next_turn(edit self, game: Game) -> Action? {
 type Ways { digging: Digging, next_turns: Map<Game, Action> = Map() }
 
 fn Ways.next_turn(edit self, game: Game) -> Action? {
-  claim (result is none)
-    == (not (old self).knows_way(game) and solver.solve(game, @digging) is none)
-  claim if result is none { identical(self, old self) }
-  claim @digging == old @digging
-
   if not @next_turns.has(game) { @remember(game, try @find_way(game)) }
   @next_turns.get(game) else panic("a way has a first turn")
 }

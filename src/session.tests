@@ -717,6 +717,14 @@ test "a trip past the cistern to the shovel tells of the cistern first, though t
     == true
 }
 
+test "a trip through the tunnel tells of the cistern and the shovel as it meets them" {
+  set_time_limit(120s)
+  var session = played(24, 60, "b1,k e,d1,k e,d2,k e,d3,k s,c4,k e,a4,k e")
+  expect finds_in(session.say("go under E3")) == [Thing.cistern, Thing.shovel]
+  session = played(5, 60, "k e,a3,k e")
+  expect finds_in(session.say("go under B2")) == [Thing.shovel, Thing.cistern]
+}
+
 // Expects a trip to tell each of its finds, so that stopping at any of them would have found just
 // those told so far. Returns them.
 fn check_finds(game: Game, spot: Spot) -> List<Thing> {

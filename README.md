@@ -13,7 +13,8 @@ four keepsakes, and reach the gate before your water runs out.
 water. Each village has one limit, usually 10 to 20 sips. Every flask from there to 99 starts, and a
 smaller one is a bad option, whose message names the limit. The limit can be above what perfect play
 needs: village 902 can be won on 15, but starts on 17. A refusal or a tight flask can take some
-seconds. With no seed, you get a village that your flask can win, if it holds 5 sips or more.
+seconds, and rarely more than ten. With no seed, you get a village that your flask can win, if it
+holds 5 sips or more.
 
 It reads and prints whole lines of UTF-8, 80 columns wide, and looks best in a window of 40 rows or
 more. It uses color on a terminal, unless NO_COLOR is set. It saves nothing.
@@ -87,9 +88,10 @@ So is that the game never crashes or hangs.
 
 **Checked on every start:** before you see a village, a solution is replayed under the real rules,
 on your flask, and has to walk out with all four keepsakes, having found the cistern and never dug.
-It's proved that the game you're given passes this check, and is a new game. The replay's own loop
-is only tested, and so is that the search for such a village ends. The compiler checks that the
-search can't read the clock, the system's random numbers or anything else but its seed and flask.
+It's proved that the game you're given passes this check, and is a new game. That a way which was
+found on a smaller flask wins on yours too is checked by that replay, and not proved. The replay's
+own loop is only tested, and so is that the search for such a village ends. The compiler checks that
+the search can't read the clock, the system's random numbers or anything but its seed and flask.
 
 **Only tested,** besides what's named above:
 - At many points of random games, above ground and below: the marks, heights, slopes and previews on

@@ -30,6 +30,6 @@ for seed in range(int(sys.argv[1]) if len(sys.argv) > 1 else 40):
 for seed, flask in [(0, 18), (6, 19), (11, 18), (84, 8), (58077, 5), (11, 99)]:
     win(seed, ["--water", str(flask)])
 
-# Village 307's limit is 27. The search misses on 28 to 30, so they take the way that it found on 27.
+# Village 307's limit is 27. The search misses on 28 to 30, which take the way that it found on 27.
 for flask in [27, 28, 30]:
     win(307, ["--water", str(flask)])

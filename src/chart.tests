@@ -1,7 +1,4 @@
-import ./command
-import ./fixtures { ramble, staircase }
-import ./game { Move }
-import ./route
+import ./fixtures { after, ramble, random_start, staircase, turns }
 import ./seeds { Puzzle }
 import ./village { Place }
 
@@ -26,12 +23,6 @@ fn panel(map: Str, name: Str) -> Text {
   text
 }
 
-fn random_game(seed: Int) -> Game {
-  var rng = random.new(seed)
-  layout = village.lay_out(edit rng)
-  Game(layout, layout.bury(edit rng))
-}
-
 test "the map shows you, the viper, and each plot's height, sand and slopes" {
   map = picture(staircase())
   expect panel(map, "A1").contains("[YOU]") and map.count("[YOU]") == 1
@@ -40,7 +31,7 @@ test "the map shows you, the viper, and each plot's height, sand and slopes" {
 }
 
 test "every village's map fits the page" (seed: Int) {
-  map = picture(random_game(seed))
+  map = picture(random_start(seed))
   expect map.lines().all(line => line.char_count() <= page.width)
 }
 
@@ -49,7 +40,7 @@ test "the child in the big house has a label" {
 }
 
 test "every stroke of crayon shows at first, unless you or the viper stand on it" (seed: Int) {
-  game = random_game(seed)
+  game = random_start(seed)
   var canvas = Canvas(), page = Page()
   draw_crayon(edit canvas, game.village)
   canvas.print(edit page)
@@ -87,7 +78,7 @@ test "nothing is left of the big house once its four plots are uncovered" {
 }
 
 test "where real walls have been seen, no crayon is left on them or beside them" (seed: Int) {
-  game = random_game(seed)
+  game = random_start(seed)
   var dune = copy game.dune, seen = Walls(), rng = random.new(seed)
   for _ in 0..rng.below(200) {
     slide = dune.kick(rng.below(plot_count), Direction.all[rng.below(4)]) catch _ { continue }
@@ -111,7 +102,7 @@ test "every real name fits its panel" (place: Place) {
 }
 
 test "a tremor shows where its thing is, and nothing unheard is marked" (seed: Int) {
-  start = random_game(seed)
+  start = random_start(seed)
   for direction in Direction.all {
     var game = copy start
     shift = game.play(:kick(direction)) catch _ { continue }
@@ -143,11 +134,7 @@ test "a preview draws the slide from its start to its landing" {
 }
 
 test "below ground the map shows the tunnel, and which stairs are open" {
-  var game = staircase()
-  for move in [Move.walk(:along(:south)), Move.kick(:east), Move.walk(:down)] {
-    _ = game.play(move)
-  }
-
+  game = after(staircase(), turns("s,k e,d"))
   map = picture(game)
   expect panel(map, "A2").contains("≡ stairs") and panel(map, "A2").contains("[YOU]")
   expect panel(map, "C2").contains("░ stairs") and panel(map, "B3").contains("cracked")
@@ -156,13 +143,7 @@ test "below ground the map shows the tunnel, and which stairs are open" {
 }
 
 test "village 24's tunnel doesn't show the teacups, which are on the ground above its vault" {
-  var game = copy Puzzle(24).start
-  turns = "B1,k e,D1,k e,D2,k e,D3,k s,C4,k e,A4,k e,go under E3"
-  for line in turns.split(',') {
-    some(:act(action)) = command.parse(line) else panic("each line is a turn")
-    _ = route.perform(edit game, action)
-  }
-
+  game = after(Puzzle(24).start, turns("B1,k e,D1,k e,D2,k e,D3,k s,C4,k e,A4,k e,go under E3"))
   expect game.progress(:teacups) == :heard
     and game.village.hiding_place(:teacups) == fixtures.on("D3")
   expect panel(picture(game), "D3").lines()[1] == "│ cracked  │"
@@ -170,11 +151,7 @@ test "village 24's tunnel doesn't show the teacups, which are on the ground abov
 }
 
 test "a mark in a cellar leaves its label and its walls whole" {
-  var game = staircase()
-  for move in [Move.walk(:along(:south)), Move.kick(:east), Move.walk(:down)] {
-    _ = game.play(move)
-  }
-
+  game = after(staircase(), turns("s,k e,d"))
   expect panel(picture(game), "A3").lines()[1..3] == ["│ cistern  │", "│(cistern▼)╞"]
 }
 

@@ -13,11 +13,18 @@ pub fn plot(name: Str) -> Plot { grid.plot_named(name) else panic("a plot's name
 pub fn on(name: Str) -> Spot { Spot { plot: plot(name) } }
 pub fn under(name: Str) -> Spot { Spot { plot: plot(name), is_below: true } }
 
+// Reads turns as a player would type them, with commas between.
 pub fn turns(lines: Str) -> List<Action> {
   lines.split(',').map(line => {
     some(:act(action)) = command.parse(line) else panic("each line is a turn")
     action
   })
+}
+
+// Returns the game after these turns, none of which may be refused.
+pub fn after(take game: Game, actions: [Action]) -> Game {
+  for action in actions { _ = route.perform(edit game, action) }
+  game
 }
 
 // Returns the smallest flask that the puzzle's own solution wins on. Another way may need less.
@@ -59,13 +66,19 @@ pub fn staircase() -> Game {
 // start of a random village. That seldom finds the shovel, so the second begins with it.
 pub fn ramble(seed: Int) -> List<Game> {
   var rng = random.new(seed)
-  start = random_start(edit rng)
+  start = draw_start(edit rng)
   games = walk_at_random(edit rng, start)
   digger = with_shovel(edit rng, caves_in: seed % 2 == 0)
   games + walk_at_random(edit rng, digger)
 }
 
-fn random_start(edit rng: random.Rng) -> Game {
+// Unlike a Puzzle's, this village is quick to make, and may be one that can't be won.
+pub fn random_start(seed: Int) -> Game {
+  var rng = random.new(seed)
+  draw_start(edit rng)
+}
+
+fn draw_start(edit rng: random.Rng) -> Game {
   layout = village.lay_out(edit rng)
   Game(layout, layout.bury(edit rng))
 }
@@ -89,7 +102,7 @@ fn walk_at_random(edit rng: random.Rng, take game: Game) -> List<Game> {
 // Tries random villages until two or three kicks are enough to fetch the shovel.
 fn with_shovel(edit rng: random.Rng, caves_in: Bool) -> Game {
   loop {
-    var game = random_start(edit rng)
+    var game = draw_start(edit rng)
     [_, _, _, home, fig_yard] = game.village.tunnel
     {
       if caves_in { kick_first(edit game, slide => slide.falls_through) }

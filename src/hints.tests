@@ -1,11 +1,7 @@
-import ./fixtures { staircase, turns }
+import ./fixtures { after, staircase, turns }
 
 // Returns a game with the shovel, standing on the collar, where a kick or a dig would bare it.
-fn on_the_collar() -> Game {
-  var game = staircase()
-  for action in turns("c2,k e,go under b2,d1") { _ = route.perform(edit game, action) }
-  game
-}
+fn on_the_collar() -> Game { after(staircase(), turns("c2,k e,go under b2,d1")) }
 
 test "partway along a way with digs, a way without them is still preferred" {
   var hints = Hints(staircase(), [])

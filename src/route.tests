@@ -1,8 +1,6 @@
-import random
-import ./fixtures { on, ramble, staircase, under }
+import ./fixtures { on, ramble, random_start, staircase, under }
 import ./game { Refusal }
 import ./grid { Direction }
-import ./village
 
 test "a trip goes around the viper" {
   var game = staircase()
@@ -36,9 +34,7 @@ test "a trip that the water won't cover isn't begun" {
 }
 
 test "a trip costs what its route says, and no step would make one cheaper" (seed: Int) {
-  var rng = random.new(seed)
-  layout = village.lay_out(edit rng)
-  game = Game(layout, layout.bury(edit rng))
+  game = random_start(seed)
   routes = Routes(game)
   for plot in 0..plot_count {
     cost = routes.cost_to(Spot { plot }) else panic("the whole surface can be reached")

@@ -1,11 +1,10 @@
 import ./boom { Thing }
-import ./fixtures { ample_flask, staircase, turns }
+import ./fixtures { after, ample_flask, staircase, turns }
 
 test "a seed's village gives up everything, and lets you walk out" {
   set_time_limit(120s)
   puzzle = Puzzle(each(0, 1, 6, -1, Int.max_value(), Int.min_value()))
-  var game = copy puzzle.start
-  for action in puzzle.solution { _ = route.perform(edit game, action) }
+  game = after(puzzle.start, puzzle.solution)
   expect game.has_left and game.is_at_gate()
   expect Thing.all.all(thing => game.progress(thing) == :found)
   expect game.water >= 30 and puzzle.solution.count(action => action is :move(:kick(_))) >= 7
@@ -35,17 +34,14 @@ test "the replay rejects a way that leaves a keepsake or the cistern behind" {
   expect not wins(staircase(), turns("{cellars},go under a3,{surface.trim_prefix("b1,k e,")}"))
 
   // It's a win for a player, who needn't find the cistern.
-  var game = staircase()
-  for action in turns("{cellars},{surface}") { _ = route.perform(edit game, action) }
-  expect game.is_won()
+  expect after(staircase(), turns("{cellars},{surface}")).is_won()
 }
 
 test "the replay rejects a way that digs" {
   way = "k e,c2,k e,go under b2,go under a3,b1,k e,d1,k e,e1,k e,f1,leave"
   dug = turns(way.replace("f1", "e2,dig e,f1"))
-  var game = staircase()
-  for action in dug { _ = route.perform(edit game, action) }
-  expect game.is_won() and wins(staircase(), turns(way)) and not wins(staircase(), dug)
+  expect after(staircase(), dug).is_won()
+  expect wins(staircase(), turns(way)) and not wins(staircase(), dug)
 }
 
 test "a flask changes nothing but the water, and is only given if it wins" {

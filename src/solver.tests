@@ -1,11 +1,10 @@
 import ./dune { Dune }
-import ./fixtures { plot, staircase, turns }
+import ./fixtures { after, plot, staircase, turns }
 import ./seeds { Puzzle }
 
 test "the solver's way wins when it's played" {
   line = solve(staircase()) else panic("the staircase can be won")
-  var game = staircase()
-  for action in line.actions { _ = route.perform(edit game, action) }
+  game = after(staircase(), line.actions)
   expect game.is_won() and game == line.game
 }
 
@@ -14,15 +13,10 @@ test "there's no way to win on a dune that's flat" {
   expect solve(Game(staircase().village, flat), each(Digging.all)) is none
 }
 
-fn after(take game: Game, lines: Str) -> Game {
-  for action in turns(lines) { _ = route.perform(edit game, action) }
-  game
-}
-
-fn check_needs_digs(take game: Game) {
-  expect solve(game, :without_digs) is none
-  line = solve(game, :with_digs) else panic("it can be won by digging")
-  for action in line.actions { _ = route.perform(edit game, action) }
+fn check_needs_digs(start: Game) {
+  expect solve(start, :without_digs) is none
+  line = solve(start, :with_digs) else panic("it can be won by digging")
+  game = after(start, line.actions)
   expect game.is_won() and game == line.game
 }
 
@@ -42,10 +36,10 @@ test "a slope is dug for a note that nothing else would sound" {
   }
 
   start = Game(staircase().village, Dune(floor, sand, cracked_roof: plot("B3")))
-  check_needs_digs(after(start, "b2,k e,c3,k e,d4,k e"))
+  check_needs_digs(after(start, turns("b2,k e,c3,k e,d4,k e")))
 }
 
 test "the only haul worth trying is one that opens the tunnel" {
-  game = after(Puzzle(14).start, "k e,c3,k e,go under c2")
+  game = after(Puzzle(14).start, turns("k e,c3,k e,go under c2"))
   expect digs_from(Line { game, actions: [] }).map(line => line.actions) == [turns("dig w 3")]
 }

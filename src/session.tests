@@ -1,9 +1,8 @@
 import random
 import ./boom { Thing }
-import ./fixtures { ramble, staircase, under }
-import ./game { Flask }
+import ./fixtures { ramble, under }
 import ./grid { Spot, plot_count }
-import ./seeds { Puzzle }
+import ./sittings { in_village, on_staircase, reply_below_map, unwrapped_reply, whole_reply }
 import ./solver
 
 // The note of each length of slide, and the thing that answers it.
@@ -15,47 +14,31 @@ const chord: [(Str, Thing); 5] = [
   ("D, 73 Hz", :cistern),
 ]
 
-fn after(lines: [Str]) -> Session {
-  line = solver.solve(staircase()) else panic("the staircase can be won")
-  var session = Session(staircase(), line.actions)
-  for typed in lines { _ = session.respond(typed) }
-  session
-}
-
-// Returns the answer to the last of these lines.
-fn answer(lines: [Str]) -> Text {
-  var session = after(lines[..lines.size - 1])
-  session.respond(lines[lines.size - 1]).text()
-}
-
 test "a kick does what its preview said, and the thing with that note answers" {
-  expect answer(["p e"])
+  expect whole_reply(on_staircase(), "p e")
     .ends_with("From A1 → east: 1 sand slides 5 to F1, note D (cistern), bares A1")
-  kicked = answer(["k e"])
+  kicked = whole_reply(on_staircase(), "k e")
   expect kicked.contains("1 sand slides 5 plots, onto the gate (F1).")
   expect kicked.contains("(D, 73 Hz)")
   expect kicked.contains("The cistern moans, and its seal cracks, in the cellar under A3.")
 }
 
-// Returns the answer with its line breaks and indents taken out.
-fn Session.say(edit self, line: Str) -> Text { @respond(line).text().words().list().join(" ") }
-
 // Previews a slope from afar, then goes and kicks it. What's expected is worked out from the sand.
 fn check_forecast(game: Game, from: Plot, direction: Direction) {
   var session = Session(game, [])
   name = grid.name_of(from)
-  forecast = session.say("preview {name} {direction.name}")
-  _ = session.say("go {name}")
+  forecast = unwrapped_reply(edit session, "preview {name} {direction.name}")
+  _ = session.respond("go {name}")
   there = session.game
   if there.at != Spot { plot: from } or there.water < 2 { return }
 
   // With no plot named, it's the one that you're on.
-  nearby = session.say("preview {direction.name}")
-  slopes = session.say("preview")
-  expect nearby == session.say("preview {name} {direction.name}")
-  expect slopes == session.say("preview {name}")
+  nearby = unwrapped_reply(edit session, "preview {direction.name}")
+  slopes = unwrapped_reply(edit session, "preview")
+  expect nearby == unwrapped_reply(edit session, "preview {name} {direction.name}")
+  expect slopes == unwrapped_reply(edit session, "preview {name}")
 
-  report = session.say("kick {direction.name}")
+  report = unwrapped_reply(edit session, "kick {direction.name}")
   sand = session.game.dune.sand
   amount = game.dune.sand[from] - sand[from]
   if amount == 0 {
@@ -112,8 +95,8 @@ test "all through a game, the bag and your surroundings tell the truth about eac
 ) {
   for game in ramble(seed) {
     var session = Session(game, [])
-    bag = session.say("bag")
-    look = session.say("look")
+    bag = unwrapped_reply(edit session, "bag")
+    look = unwrapped_reply(edit session, "look")
     for i, (_, thing) in chord {
       progress = game.progress(thing)
       title = story.title_of(thing)
@@ -142,15 +125,16 @@ test "in any village, each command that the welcome suggests works" (seed: Int) 
 }
 
 test "a keepsake tells its story when it's found, and again from the bag" {
-  expect answer(["e", "k e"]).contains("the school bell, and why there are two suns")
-  expect answer(["e", "k e", "bag"]).contains("Miss Amal")
-  expect not answer(["bag"]).contains("Miss Amal")
+  expect whole_reply(on_staircase("e"), "k e")
+    .contains("the school bell, and why there are two suns")
+  expect whole_reply(on_staircase("e,k e"), "bag").contains("Miss Amal")
+  expect not whole_reply(on_staircase(), "bag").contains("Miss Amal")
 }
 
 test "looking, previewing, mistyping and being refused change nothing" {
   line =
     each("", "bag", "help", "p", "p e", "p c2 w", "dig", "n", "k s", "leave", "go under a2", "b1")
-  expect after(["e", line]) == after(["e"])
+  expect on_staircase("e,{line}") == on_staircase("e")
 }
 
 test "at any point in a game, a preview or a mistyped line changes nothing" (
@@ -180,67 +164,58 @@ test "at any point in a game, a preview or a mistyped line changes nothing" (
 }
 
 test "a trip that's a sip too far isn't begun, and leaves nothing to undo" {
-  var lines = List<Str>()
-  for _ in 0..19 { lines.extend(["e", "w"]) }
-  expect after(lines).game.water == 3
-  expect answer(lines + ["go e1"]).starts_with("You haven't enough water")
-  expect after(lines + ["go e1"]) == after(lines)
-  expect after(lines + ["go d1"]).game.water == 0
+  pacing = "e,w,".repeat(18) + "e,w"
+  expect on_staircase(pacing).game.water == 3
+  expect whole_reply(on_staircase(pacing), "go e1").starts_with("You haven't enough water")
+  expect on_staircase("{pacing},go e1") == on_staircase(pacing)
+  expect on_staircase("{pacing},go d1").game.water == 0
 }
 
 test "undo takes back a whole trip, and restart takes back everything" {
-  expect after(["k e", "go e3", "undo"]) == after(["k e"])
-  expect after(["k e", "go e3", "restart"]) == after([])
-  expect after(["k e", "e", "k e", "undo 2"]) == after(["k e"])
-  expect answer(["k e", "undo 2"]) == "You have only taken 1 turn."
-  expect answer([each("undo", "restart")]) == "There's nothing to take back."
+  expect on_staircase("k e,go e3,undo") == on_staircase("k e")
+  expect on_staircase("k e,go e3,restart") == on_staircase()
+  expect on_staircase("k e,e,k e,undo 2") == on_staircase("k e")
+  expect whole_reply(on_staircase("k e"), "undo 2") == "You have only taken 1 turn."
+  expect whole_reply(on_staircase(), each("undo", "restart")) == "There's nothing to take back."
 }
 
 test "`undo 0` is a slip, like `undo -1`, and doesn't deny that there are turns" {
-  expect answer(["k e", each("undo -1", "undo 0")]) == "That isn't a command. `help` lists them."
+  expect whole_reply(on_staircase("k e"), each("undo -1", "undo 0"))
+    == "That isn't a command. `help` lists them."
 }
 
 test "running dry says so, and can be undone" {
-  var lines = List<Str>()
-  for _ in 0..20 { lines.extend(["e", "w"]) }
-  expect answer(lines).contains("Your flask is dry")
-  expect answer(lines + ["e"]).starts_with("You haven't enough water")
-  expect after(lines + ["undo"]).game.water == 2
+  pacing = "e,w,".repeat(19) + "e"
+  expect whole_reply(on_staircase(pacing), "w").contains("Your flask is dry")
+  expect whole_reply(on_staircase("{pacing},w"), "e").starts_with("You haven't enough water")
+  expect on_staircase("{pacing},w,undo").game.water == 2
 }
 
 test "leaving or quitting ends the session" {
-  expect answer(["f1", "leave"]).contains("the map as you brought it")
-  expect answer(["e", "k e", "f1", "leave"]).contains("Some of the map makes sense now")
-  expect after(["f1", "leave"]).is_over() and after(["quit"]).is_over()
-  expect not after(["f1"]).is_over()
-}
-
-// Returns a sitting in a real village, after these lines.
-fn visit(seed: Int, lines: [Str]) -> Session {
-  puzzle = Puzzle(seed)
-  var session = Session(puzzle.start, puzzle.solution)
-  for line in lines { _ = session.respond(line) }
-  session
+  expect whole_reply(on_staircase("f1"), "leave").contains("the map as you brought it")
+  expect whole_reply(on_staircase("e,k e,f1"), "leave").contains("Some of the map makes sense now")
+  expect on_staircase("f1,leave").is_over() and on_staircase("quit").is_over()
+  expect not on_staircase("f1").is_over()
 }
 
 // Returns the command that a hint names.
 fn Session.advice(edit self) -> Text {
-  hint = @say("hint")
+  hint = unwrapped_reply(edit self, "hint")
   hint.split('`').get(1) else panic("a hint names a command")
 }
 
 test "after a restart, a hint doesn't repeat the steps that you wasted" {
-  var session = visit(11, ["s", "n", "s", "n", "hint", "restart"])
+  var session = in_village(11, "s,n,s,n,hint,restart")
   expect session.advice() == "go A4"
 }
 
 test "a step that does just what the hinted trip does needn't be undone" {
-  var session = visit(18, ["kick east", each("go B3", "east")])
+  var session = in_village(18, each("kick east,go B3", "kick east,east"))
   expect session.advice() == "kick east"
 }
 
 test "partway along a hinted trip, the hint is to finish it" {
-  var session = visit(22, ["kick east", each("look", "south")])
+  var session = in_village(22, each("kick east,look", "kick east,south"))
   expect session.advice() == "go C2"
 }
 
@@ -265,7 +240,7 @@ fn Session.walk_toward(edit self, goal: Game) {
 test "a position keeps its hint, however you reach it and whatever you've taken back" {
   set_time_limit(120s)
   seed = each(15..23)
-  var obedient = visit(seed, []), rng = random.new(seed)
+  var obedient = in_village(seed), rng = random.new(seed)
   var wayward = copy obedient
   while not obedient.is_over() {
     wayward.blunder(edit rng, 3)
@@ -284,22 +259,16 @@ test "a position keeps its hint, however you reach it and whatever you've taken 
 test "however you've blundered, doing what the hints say wins" {
   set_time_limit(120s)
   seed = each(0..8)
-  var session = visit(seed, []), rng = random.new(seed)
+  var session = in_village(seed), rng = random.new(seed)
   session.blunder(edit rng, seed * seed * 3)
-
-  for _ in 0..100 {
-    if session.is_over() { break }
-    turn = session.advice()
-    _ = session.respond(turn)
-  }
-
+  _ = session.follow_hints()
   expect session.game.is_won()
 }
 
 test "a neighbor's house keeps its name when it's buried again" {
-  var session = visit(11, ["go B2", "kick east", "go B4"])
-  expect session.say("kick north").contains("onto the weavers' (B2).")
-  expect session.say("go B2").contains("over the weavers' (B2).")
+  var session = in_village(11, "go B2,kick east,go B4")
+  expect unwrapped_reply(edit session, "kick north").contains("onto the weavers' (B2).")
+  expect unwrapped_reply(edit session, "go B2").contains("over the weavers' (B2).")
 }
 
 // Returns a trip to the big house or next door, or a kick in any direction.
@@ -314,7 +283,7 @@ test "all through a game, a place is only mistaken for your house until it has b
 ) {
   var session = Session(ramble(seed)[0], []), rng = random.new(seed), uncovered = Set<Plot>()
   for _ in 0..120 {
-    said = session.say(turn_near_home(edit rng, session.game))
+    said = unwrapped_reply(edit session, turn_near_home(edit rng, session.game))
     for plot, place in session.game.village.places {
       if session.game.dune.sand[plot] == 0 { uncovered.add(plot) }
       is_mistaken = place is :aunt | :widow | :weavers and not uncovered.has(plot)
@@ -343,40 +312,36 @@ test "at any point in a game, every answer fits 80 columns" (seed: Int) {
   }
 }
 
-// Returns the answer from the water on, if it shows the water, which leaves out the map.
-fn Session.tell(edit self, line: Str) -> Text {
-  rows = @respond(line).text().lines().map(row => "{row}")
-  rows[rows.find_where(row => row.starts_with("Water ")) else 0..].join("\n")
-}
-
 // In village 5, these turns fetch the shovel from under B4.
-const shovel_5 = ["kick east", "go under B4"]
+const shovel_5 = "kick east,go under B4"
 
 // In village 14, these break the vault under B2, and fetch the shovel from the cellar east of it.
-const shovel_14 = ["kick east", "go C3", "kick east", "go under C2"]
+const shovel_14 = "kick east,go C3,kick east,go under C2"
 
 test "without the shovel there's no digging, and finding it says what it's for" {
-  var session = visit(5, [])
-  expect session.tell("dig east") == "You have nothing to dig with."
-  expect session.tell("preview dig east") == "You have nothing to dig with."
+  var session = in_village(5)
+  expect reply_below_map(edit session, "dig east") == "You have nothing to dig with."
+  expect reply_below_map(edit session, "preview dig east") == "You have nothing to dig with."
   for line in ["dig", "dig east 0", "dig up"] {
-    expect session.tell(line) == "That isn't a command. `help` lists them."
+    expect reply_below_map(edit session, line) == "That isn't a command. `help` lists them."
   }
 
   _ = session.respond("kick east")
-  expect session.tell("go under B4")
+  expect reply_below_map(edit session, "go under B4")
     .contains("notice nothing.\nWith it you can `dig`. `help` says how.\n\nYou are in your own")
-  expect not session.tell("bag").contains("`dig`")
+  expect not reply_below_map(edit session, "bag").contains("`dig`")
 }
 
 test "a dig that bares a plot uncovers it, and undo takes it back whole" {
-  var session = visit(5, shovel_5)
-  expect session.tell("dig north") == "There's no sand to dig."
+  var session = in_village(5, shovel_5)
+  expect reply_below_map(edit session, "dig north") == "There's no sand to dig."
   _ = session.respond("go B4")
   before = session
-  expect session.tell("preview dig east") == "Dig → east: 1 sand from B4 to C4, 2 sips"
-  expect session.tell("p dig e 2") == "Dig → east: 2 sand from B4 to C4, 4 sips, bares B4"
-  expect session.tell("dig e 2") == """
+  expect reply_below_map(edit session, "preview dig east")
+    == "Dig → east: 1 sand from B4 to C4, 2 sips"
+  expect reply_below_map(edit session, "p dig e 2")
+    == "Dig → east: 2 sand from B4 to C4, 4 sips, bares B4"
+  expect reply_below_map(edit session, "dig e 2") == """
     Water 49 ▮▮▮▮▮▮▮▮▮▮   keepsakes 1 of 4
     You dig 2 sand onto your house (C4). The dune stays quiet.
     Your house. It is one room. You can touch both walls at once.
@@ -384,18 +349,19 @@ test "a dig that bares a plot uncovers it, and undo takes it back whole" {
       Nothing will slide from B4.
     """
   expect session.walls.at(fixtures.plot("B4")) == :whole
-  expect session.tell("dig east") == "There's no sand to dig."
-  expect session.tell("undo").ends_with("You take back 1 turn.") and session == before
+  expect reply_below_map(edit session, "dig east") == "There's no sand to dig."
+  expect reply_below_map(edit session, "undo").ends_with("You take back 1 turn.")
+    and session == before
 }
 
 test "a dig is refused whole, though its first shovelful could go uphill" {
-  var session = visit(5, shovel_5[..] + ["go B4"])
-  expect session.tell("dig south 3") == "There's only open desert that way."
-  expect session.tell("dig west 3") == "There's only 2 sand to dig."
-  expect session.tell("dig west") == "You can't throw sand that high."
-  expect session.tell("preview dig north 2") == "You can't throw sand that high."
-  expect session.tell("dig north 2") == "You can't throw sand that high."
-  expect session.tell("dig north") == """
+  var session = in_village(5, "{shovel_5},go B4")
+  expect reply_below_map(edit session, "dig south 3") == "There's only open desert that way."
+  expect reply_below_map(edit session, "dig west 3") == "There's only 2 sand to dig."
+  expect reply_below_map(edit session, "dig west") == "You can't throw sand that high."
+  expect reply_below_map(edit session, "preview dig north 2") == "You can't throw sand that high."
+  expect reply_below_map(edit session, "dig north 2") == "You can't throw sand that high."
+  expect reply_below_map(edit session, "dig north") == """
     Water 51 ▮▮▮▮▮▮▮▮▮▮▮   keepsakes 1 of 4
     You dig 1 sand onto your house (B3). The dune stays quiet.
     You are on 1 sand, over your house (B4).
@@ -406,11 +372,13 @@ test "a dig is refused whole, though its first shovelful could go uphill" {
 }
 
 test "digging buries stairs, and bares them again" {
-  var session = visit(5, shovel_5[..] + ["go A3"])
-  expect session.tell("dig south").contains("You dig 1 sand onto the fig yard (A4).")
+  var session = in_village(5, "{shovel_5},go A3")
+  expect reply_below_map(edit session, "dig south")
+    .contains("You dig 1 sand onto the fig yard (A4).")
   _ = session.respond("south")
-  expect session.tell("down") == "The stairs are buried. Their yard has to be bare."
-  expect session.tell("dig north") == """
+  expect reply_below_map(edit session, "down")
+    == "The stairs are buried. Their yard has to be bare."
+  expect reply_below_map(edit session, "dig north") == """
     Water 47 ▮▮▮▮▮▮▮▮▮▮   keepsakes 1 of 4
     You dig 1 sand onto the potter's (A3). The dune stays quiet.
     The fig yard. Under the bleached tree, stairs go down into the cool.
@@ -418,58 +386,60 @@ test "digging buries stairs, and bares them again" {
       Nothing will slide from A4.
     You can go `down`.
     """
-  expect session.tell("down").contains("You are under the fig yard")
+  expect reply_below_map(edit session, "down").contains("You are under the fig yard")
 }
 
 test "the tunnel opens with the last of the fallen sand" {
-  var session = visit(14, shovel_14)
+  var session = in_village(14, shovel_14)
   walls = session.walls
-  expect session.tell("dig south") == "There's no sand to dig."
-  expect session.tell("dig west 4") == "There's only 3 sand to dig."
-  expect session.tell("preview dig west 3")
+  expect reply_below_map(edit session, "dig south") == "There's no sand to dig."
+  expect reply_below_map(edit session, "dig west 4") == "There's only 3 sand to dig."
+  expect reply_below_map(edit session, "preview dig west 3")
     == "Dig ← west: 3 sand from the vault to B2, 6 sips, opens the tunnel"
-  expect session.tell("dig west") == """
+  expect reply_below_map(edit session, "dig west") == """
     Water 48 ▮▮▮▮▮▮▮▮▮▮   keepsakes 1 of 4
     You haul 1 sand up through the roof.
     You are in your own cellar. Your height is chalked on a post, up to six.
     """
-  expect session.tell("west") == "The vault has caved in, and sand fills the tunnel."
-  expect session.tell("dig west 2") == """
+  expect reply_below_map(edit session, "west")
+    == "The vault has caved in, and sand fills the tunnel."
+  expect reply_below_map(edit session, "dig west 2") == """
     Water 44 ▮▮▮▮▮▮▮▮▮   keepsakes 1 of 4
     You haul 2 sand up through the roof. The tunnel is open.
     You are in your own cellar. Your height is chalked on a post, up to six.
     """
-  expect session.tell("dig west") == "There's no sand to dig."
-  expect session.say("look").contains("│ cleared │")
-  expect session.tell("west").ends_with("\nYou are in the vault, under a roof of packed sand.")
+  expect reply_below_map(edit session, "dig west") == "There's no sand to dig."
+  expect unwrapped_reply(edit session, "look").contains("│ cleared │")
+  expect reply_below_map(edit session, "west")
+    .ends_with("\nYou are in the vault, under a roof of packed sand.")
   expect session.game.at == under("B2") and session.walls == walls
 }
 
 test "a vault that has never fallen still warns of its crack" {
-  expect answer(["s", "k e", "go under b3"]).ends_with("It wouldn't bear a slide.")
+  expect whole_reply(on_staircase("s,k e"), "go under b3").ends_with("It wouldn't bear a slide.")
 }
 
 test "hauled sand lies above the vault, which bears the next slide" {
-  var session = visit(14, shovel_14[..] + ["dig west 3"])
-  expect session.tell("go B2").contains("You are on 5 sand, over your house (B2).")
-  expect session.tell("dig north 3").contains("You dig 3 sand onto your house (B1).")
-  expect session.tell("go A2").ends_with("1 sand slides 1 to B2, note E (teacups), bares A2")
-  expect not session.tell("kick east").contains("A roof gives way")
+  var session = in_village(14, "{shovel_14},dig west 3")
+  expect reply_below_map(edit session, "go B2").contains("You are on 5 sand, over your house (B2).")
+  expect reply_below_map(edit session, "dig north 3")
+    .contains("You dig 3 sand onto your house (B1).")
+  expect reply_below_map(edit session, "go A2")
+    .ends_with("1 sand slides 1 to B2, note E (teacups), bares A2")
+  expect not reply_below_map(edit session, "kick east").contains("A roof gives way")
   expect session.game.dune.sand[fixtures.plot("B2")] == 3 and session.game.dune.fallen_sand == 0
 }
 
 // In village 23, these turns leave only the collar to find, at E2, under 1 sand that won't slide.
-const stuck_23 = [
-  "kick east", "go under D4", "go B3", "kick east", "go D1", "kick east", "kick east", "go B3",
-  "go C2", "kick east", "go under B4", "go E2", "kick south", "kick east", "go D2", "kick north",
-]
+const stuck_23 = "k e,go under d4,b3,k e,d1,k e,k e,b3,c2,k e,go under b4,e2,k s,k e,d2,k n"
 
 test "a keepsake under sand that won't slide can be dug out" {
-  var session = visit(23, stuck_23)
-  expect session.tell("go E2").ends_with("Nothing will slide from E2.")
-  expect session.tell("dig west") == "You can't throw sand that high."
-  expect session.tell("preview dig north") == "Dig ↑ north: 1 sand from E2 to E1, 2 sips, bares E2"
-  expect session.tell("dig north").starts_with("""
+  var session = in_village(23, stuck_23)
+  expect reply_below_map(edit session, "go E2").ends_with("Nothing will slide from E2.")
+  expect reply_below_map(edit session, "dig west") == "You can't throw sand that high."
+  expect reply_below_map(edit session, "preview dig north")
+    == "Dig ↑ north: 1 sand from E2 to E1, 2 sips, bares E2"
+  expect reply_below_map(edit session, "dig north").starts_with("""
     Water 31 ▮▮▮▮▮▮▮   keepsakes 4 of 4
     You dig 1 sand onto the beehives (E1). The dune stays quiet.
     The bakery. You put your hand in the oven, as you were never allowed to.
@@ -477,7 +447,8 @@ test "a keepsake under sand that won't slide can be dug out" {
     You have found the goat's collar, and why the goat is blue.
     """)
   _ = session.respond("go F1")
-  expect session.say("leave").ends_with("the whale. Water 29 ▮▮▮▮▮▮ keepsakes 4 of 4")
+  expect unwrapped_reply(edit session, "leave")
+    .ends_with("the whale. Water 29 ▮▮▮▮▮▮ keepsakes 4 of 4")
 }
 
 // The rules of digging, a shovelful at a time. Returns the refusal, or else moves the sand.
@@ -512,8 +483,8 @@ fn all_sand(game: Game) -> List<Int> {
 fn check_dig(game: Game, direction: Direction, count: Int) {
   start = Session(game, [])
   var session = copy start, sand = all_sand(game)
-  forecast = session.tell("preview dig {direction.name} {count}")
-  report = session.say("dig {direction.name} {count}")
+  forecast = reply_below_map(edit session, "preview dig {direction.name} {count}")
+  report = unwrapped_reply(edit session, "dig {direction.name} {count}")
   if dig_slowly(game, direction, count, edit sand) is some(refusal) {
     expect forecast == refusal and report == refusal and session == start
     return
@@ -558,6 +529,7 @@ test "at any point in a game, a dig does what its preview said, in silence" (see
 fn Session.follow_hints(edit self) -> List<Text> {
   var turns = List<Text>()
   while not @is_over() {
+    expect turns.size < 100
     turn = @advice()
     _ = @respond(turn)
     turns.push(turn)
@@ -567,13 +539,13 @@ fn Session.follow_hints(edit self) -> List<Text> {
 }
 
 test "where only digging wins, hints dig, and don't send you back" {
-  var session = visit(23, stuck_23)
+  var session = in_village(23, stuck_23)
   expect session.follow_hints() == ["go E2", "dig north", "go F1", "leave"]
   expect session.game.is_won()
 }
 
 test "a hint only takes back as many turns as digging needs" {
-  var session = visit(23, stuck_23)
+  var session = in_village(23, stuck_23)
   _ = session.respond("go E2")
   while session.game.water > 3 {
     _ = session.respond(if session.game.at == fixtures.on("E2") { "west" } else { "east" })
@@ -581,14 +553,14 @@ test "a hint only takes back as many turns as digging needs" {
 
   undo = session.advice()
   _ = session.respond(undo)
-  expect undo.starts_with("undo") and session.turns.size > stuck_23.size
+  expect undo.starts_with("undo") and session.turns.size > stuck_23.split(',').count()
   expect session.follow_hints().any(turn => turn.starts_with("dig"))
   expect session.game.is_won() and session.game.water < 3
 }
 
 // Plays some of the solution, and then kicks in the wrong order.
 fn astray(seed: Int) -> Session {
-  var session = visit(seed, []), rng = random.new(seed)
+  var session = in_village(seed), rng = random.new(seed)
   for _ in 0..seed % 4 * 3 {
     turn = session.advice()
     _ = session.respond(turn)
@@ -619,8 +591,8 @@ test "a hint only digs if no other way is seen, even if the shovel has to be fet
 }
 
 test "help explains the shovel, and the slide that breaks the vault" {
-  var session = after([])
-  help = session.say("help")
+  var session = on_staircase()
+  help = unwrapped_reply(edit session, "help")
   expect help.contains("preview dig east 2") and help.contains("With the shovel you can dig")
   expect help.contains("carries what it would have if the roof had held")
 }
@@ -628,39 +600,29 @@ test "help explains the shovel, and the slide that breaks the vault" {
 test "with any flask that's given, blunders and then hints win, and restart refills just that" {
   set_time_limit(120s)
   (seed, flask) = each((3, 11), (5, 13), (11, 18), (20, 10), (24, 20), (11, 99))
-  puzzle = Puzzle(seed).with_flask(flask) else panic("the flask is enough")
-  var session = Session(puzzle.start, puzzle.solution), rng = random.new(seed)
+  start = in_village(seed, flask: flask)
+  var session = copy start, rng = random.new(seed)
   session.blunder(edit rng, each(0, 4, 40))
   var restarted = copy session
   _ = restarted.respond("restart")
-  expect restarted.game == puzzle.start and restarted.game.water == flask
+  expect restarted.game == start.game and restarted.game.water == flask
   _ = session.follow_hints()
   expect session.game.is_won()
 }
 
 test "a hint reckons with the water that you really have" {
-  usual = Puzzle(11)
-  thirsty = usual.with_flask(18) else panic("the flask is enough")
-  var session = Session(thirsty.start, thirsty.solution)
-  for line in ["south", "north"] { _ = session.respond(line) }
+  var session = in_village(11, "south,north", flask: 18)
   expect session.advice() == "undo 1"  // The step south is on the way, and the step back isn't.
-  var usual_session = visit(11, ["south", "north"])
+  var usual_session = in_village(11, "south,north")
   expect not usual_session.advice().starts_with("undo")
-}
-
-fn played(seed: Int, flask: Flask, lines: Str) -> Session {
-  puzzle = Puzzle(seed).with_flask(flask) else panic("the flask is enough")
-  var session = Session(puzzle.start, puzzle.solution)
-  for line in lines.split(',') { _ = session.respond(line) }
-  session
 }
 
 test "a hint doesn't take back a turn that its own way begins with" {
   set_time_limit(120s)
-  var session = played(571, 60, "go C2,go B1,k e,go D1,k e,go D3,k e,go A2,k e")
+  var session = in_village(571, "go C2,go B1,k e,go D1,k e,go D3,k e,go A2,k e")
   expect session.advice() == "go C3" and session.advice() == "go C3"
 
-  session = played(1884, 30, "go E4,k e,go B4,k e")
+  session = in_village(1884, "go E4,k e,go B4,k e", flask: 30)
   turn = session.advice()
   expect not turn.starts_with("undo") and session.advice() == turn
 }
@@ -668,7 +630,7 @@ test "a hint doesn't take back a turn that its own way begins with" {
 test "a hint doesn't take back more turns than its own way needs" {
   set_time_limit(120s)
   lines = "d4,k e,c4,k e,a2,k e,f4,k n,a1,k e,go under c3,a4,b1,k e,c2,k e"
-  var session = played(1433, 60, lines)
+  var session = in_village(1433, lines)
   expect session.advice() == "undo 2" and session.advice() == "undo 2"
 }
 
@@ -709,9 +671,9 @@ fn finds_in(report: Str) -> List<Thing> {
 }
 
 test "a trip past the cistern to the shovel tells of the cistern first, though the bag doesn't" {
-  var session = visit(11, ["go A4", "k e", "go C4", "k e"])
-  expect finds_in(session.say("go under C3")) == [Thing.cistern, Thing.shovel]
-  expect session.say("bag")
+  var session = in_village(11, "go A4,k e,go C4,k e")
+  expect finds_in(unwrapped_reply(edit session, "go under C3")) == [Thing.cistern, Thing.shovel]
+  expect unwrapped_reply(edit session, "bag")
       .cut_text(story.explanation(:shovel)).1
       ?.contains(story.explanation(:cistern))
     == true
@@ -719,17 +681,17 @@ test "a trip past the cistern to the shovel tells of the cistern first, though t
 
 test "a trip through the tunnel tells of the cistern and the shovel as it meets them" {
   set_time_limit(120s)
-  var session = played(24, 60, "b1,k e,d1,k e,d2,k e,d3,k s,c4,k e,a4,k e")
-  expect finds_in(session.say("go under E3")) == [Thing.cistern, Thing.shovel]
-  session = played(5, 60, "k e,a3,k e")
-  expect finds_in(session.say("go under B2")) == [Thing.shovel, Thing.cistern]
+  var session = in_village(24, "b1,k e,d1,k e,d2,k e,d3,k s,c4,k e,a4,k e")
+  expect finds_in(unwrapped_reply(edit session, "go under E3")) == [Thing.cistern, Thing.shovel]
+  session = in_village(5, "k e,a3,k e")
+  expect finds_in(unwrapped_reply(edit session, "go under B2")) == [Thing.shovel, Thing.cistern]
 }
 
 // Expects a trip to tell each of its finds, so that stopping at any of them would have found just
 // those told so far. Returns them.
 fn check_finds(game: Game, spot: Spot) -> List<Thing> {
   var session = Session(game, [])
-  told = finds_in(session.say(command.spell(:go(spot))))
+  told = finds_in(unwrapped_reply(edit session, command.spell(:go(spot))))
   expect Set.of(told) == found_between(game, session.game)
   for i, thing in told {
     there = outcome(game, :go(game.village.hiding_place(thing))) else panic("it was on the way")

@@ -1,0 +1,38 @@
+// How the tests of several subjects begin a sitting, and read its replies.
+import ./fixtures { staircase }
+import ./game { Flask, starting_water }
+import ./seeds { Puzzle }
+import ./session { Session }
+import ./solver
+
+// Returns a sitting on the fixtures' staircase, after these lines, which have commas between.
+pub fn on_staircase(lines: Str = "") -> Session {
+  line = solver.solve(staircase()) else panic("the staircase can be won")
+  after_typing(Session(staircase(), line.actions), lines)
+}
+
+// The same, in a real village.
+pub fn in_village(seed: Int, lines: Str = "", flask: Flask = starting_water) -> Session {
+  puzzle = Puzzle(seed).with_flask(flask) else panic("the flask is enough")
+  after_typing(Session(puzzle.start, puzzle.solution), lines)
+}
+
+fn after_typing(take session: Session, lines: Str) -> Session {
+  if lines.is_empty() { return session }
+  for line in lines.split(',') { _ = session.respond(line) }
+  session
+}
+
+// Returns the reply to one last line, just as it's printed.
+pub fn whole_reply(take session: Session, line: Str) -> Text { session.respond(line).text() }
+
+// Types a line, and returns the reply with its line breaks and indents taken out.
+pub fn unwrapped_reply(edit session: Session, line: Str) -> Text {
+  session.respond(line).text().words().list().join(" ")
+}
+
+// Types a line, and returns the reply as it's laid out, but without any map above the water.
+pub fn reply_below_map(edit session: Session, line: Str) -> Text {
+  rows = session.respond(line).text().lines().map(row => "{row}")
+  rows[rows.find_where(row => row.starts_with("Water ")) else 0..].join("\n")
+}

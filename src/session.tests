@@ -2,8 +2,14 @@ import random
 import ./boom { Thing }
 import ./fixtures { ramble, under }
 import ./grid { Spot, plot_count }
-import ./sittings { in_village, on_staircase, reply_below_map, unwrapped_reply, whole_reply }
-import ./solver
+import ./sittings {
+  in_village, on_staircase, reply_below_map, stuck_23, unwrapped_reply, whole_reply,
+}
+
+// Returns each position that a sitting has been through, from the start to where it stands.
+pub fn positions_of(session: Session) -> List<Game> {
+  session.turns.map(turn => turn.before) + [session.game]
+}
 
 // The note of each length of slide, and the thing that answers it.
 const chord: [(Str, Thing); 5] = [
@@ -198,73 +204,6 @@ test "leaving or quitting ends the session" {
   expect not on_staircase("f1").is_over()
 }
 
-// Returns the command that a hint names.
-fn Session.advice(edit self) -> Text {
-  hint = unwrapped_reply(edit self, "hint")
-  hint.split('`').get(1) else panic("a hint names a command")
-}
-
-test "after a restart, a hint doesn't repeat the steps that you wasted" {
-  var session = in_village(11, "s,n,s,n,hint,restart")
-  expect session.advice() == "go A4"
-}
-
-test "a step that does just what the hinted trip does needn't be undone" {
-  var session = in_village(18, each("kick east,go B3", "kick east,east"))
-  expect session.advice() == "kick east"
-}
-
-test "partway along a hinted trip, the hint is to finish it" {
-  var session = in_village(22, each("kick east,look", "kick east,south"))
-  expect session.advice() == "go C2"
-}
-
-fn Session.blunder(edit self, edit rng: random.Rng, count: Int) {
-  for _ in 0..count {
-    _ = @respond("{["", "k "][rng.below(2)]}{["n", "s", "e", "w"][rng.below(4)]}")
-  }
-}
-
-// Takes single steps while a trip could still end in this game, and expects no hint to undo one.
-fn Session.walk_toward(edit self, goal: Game) {
-  for step in ["north", "south", "east", "west", "down", "up"] {
-    var next = copy self
-    _ = next.respond(step)
-    if next.game == @game or outcome(next.game, :go(goal.at)) != goal { continue }
-    expect not next.advice().starts_with("undo")
-    self = next
-    return @walk_toward(goal)
-  }
-}
-
-test "a position keeps its hint, however you reach it and whatever you've taken back" {
-  set_time_limit(120s)
-  seed = each(15..23)
-  var obedient = in_village(seed), rng = random.new(seed)
-  var wayward = copy obedient
-  while not obedient.is_over() {
-    wayward.blunder(edit rng, 3)
-    _ = wayward.advice()
-    while wayward.game != obedient.game { _ = wayward.respond("undo") }
-
-    turn = obedient.advice()
-    expect wayward.advice() == turn
-
-    _ = obedient.respond(turn)
-    wayward.walk_toward(obedient.game)
-    if wayward.game != obedient.game { _ = wayward.respond(turn) }
-  }
-}
-
-test "however you've blundered, doing what the hints say wins" {
-  set_time_limit(120s)
-  seed = each(0..8)
-  var session = in_village(seed), rng = random.new(seed)
-  session.blunder(edit rng, seed * seed * 3)
-  _ = session.follow_hints()
-  expect session.game.is_won()
-}
-
 test "a neighbor's house keeps its name when it's buried again" {
   var session = in_village(11, "go B2,kick east,go B4")
   expect unwrapped_reply(edit session, "kick north").contains("onto the weavers' (B2).")
@@ -430,9 +369,6 @@ test "hauled sand lies above the vault, which bears the next slide" {
   expect session.game.dune.sand[fixtures.plot("B2")] == 3 and session.game.dune.fallen_sand == 0
 }
 
-// In village 23, these turns leave only the collar to find, at E2, under 1 sand that won't slide.
-const stuck_23 = "k e,go under d4,b3,k e,d1,k e,k e,b3,c2,k e,go under b4,e2,k s,k e,d2,k n"
-
 test "a keepsake under sand that won't slide can be dug out" {
   var session = in_village(23, stuck_23)
   expect reply_below_map(edit session, "go E2").ends_with("Nothing will slide from E2.")
@@ -525,142 +461,11 @@ test "at any point in a game, a dig does what its preview said, in silence" (see
   }
 }
 
-// Does what the hints say until the game ends, and returns what they said.
-fn Session.follow_hints(edit self) -> List<Text> {
-  var turns = List<Text>()
-  while not @is_over() {
-    expect turns.size < 100
-    turn = @advice()
-    _ = @respond(turn)
-    turns.push(turn)
-  }
-
-  turns
-}
-
-test "where only digging wins, hints dig, and don't send you back" {
-  var session = in_village(23, stuck_23)
-  expect session.follow_hints() == ["go E2", "dig north", "go F1", "leave"]
-  expect session.game.is_won()
-}
-
-test "a hint only takes back as many turns as digging needs" {
-  var session = in_village(23, stuck_23)
-  _ = session.respond("go E2")
-  while session.game.water > 3 {
-    _ = session.respond(if session.game.at == fixtures.on("E2") { "west" } else { "east" })
-  }
-
-  undo = session.advice()
-  _ = session.respond(undo)
-  expect undo.starts_with("undo") and session.turns.size > stuck_23.split(',').count()
-  expect session.follow_hints().any(turn => turn.starts_with("dig"))
-  expect session.game.is_won() and session.game.water < 3
-}
-
-// Plays some of the solution, and then kicks in the wrong order.
-fn astray(seed: Int) -> Session {
-  var session = in_village(seed), rng = random.new(seed)
-  for _ in 0..seed % 4 * 3 {
-    turn = session.advice()
-    _ = session.respond(turn)
-  }
-
-  session.blunder(edit rng, 16)
-  session
-}
-
-test "a hint only digs if no other way is seen, even if the shovel has to be fetched first" {
-  set_time_limit(120s)
-  var fetches = 0, declines = 0
-  for seed in 0..16 {
-    var session = astray(seed)
-    start = session.game
-    sees_plain_way = solver.solve(start, :without_digs) is not none
-    sees_dug_way = solver.solve(start, :with_digs) is not none
-    turns = session.follow_hints()
-    digs = turns.any(turn => turn.starts_with("dig"))
-    expect session.game.is_won()
-    if sees_plain_way { expect not digs }
-    if sees_plain_way or sees_dug_way { expect not turns.any(turn => turn.starts_with("undo")) }
-    if digs and not start.has_shovel() and sees_dug_way { fetches += 1 }
-    if sees_plain_way and start.has_shovel() { declines += 1 }
-  }
-
-  expect fetches > 0 and declines > 0
-}
-
 test "help explains the shovel, and the slide that breaks the vault" {
   var session = on_staircase()
   help = unwrapped_reply(edit session, "help")
   expect help.contains("preview dig east 2") and help.contains("With the shovel you can dig")
   expect help.contains("carries what it would have if the roof had held")
-}
-
-test "with any flask that's given, blunders and then hints win, and restart refills just that" {
-  set_time_limit(120s)
-  (seed, flask) = each((3, 11), (5, 13), (11, 18), (20, 10), (24, 20), (11, 99))
-  start = in_village(seed, flask: flask)
-  var session = copy start, rng = random.new(seed)
-  session.blunder(edit rng, each(0, 4, 40))
-  var restarted = copy session
-  _ = restarted.respond("restart")
-  expect restarted.game == start.game and restarted.game.water == flask
-  _ = session.follow_hints()
-  expect session.game.is_won()
-}
-
-test "a hint reckons with the water that you really have" {
-  var session = in_village(11, "south,north", flask: 18)
-  expect session.advice() == "undo 1"  // The step south is on the way, and the step back isn't.
-  var usual_session = in_village(11, "south,north")
-  expect not usual_session.advice().starts_with("undo")
-}
-
-test "a hint doesn't take back a turn that its own way begins with" {
-  set_time_limit(120s)
-  var session = in_village(571, "go C2,go B1,k e,go D1,k e,go D3,k e,go A2,k e")
-  expect session.advice() == "go C3" and session.advice() == "go C3"
-
-  session = in_village(1884, "go E4,k e,go B4,k e", flask: 30)
-  turn = session.advice()
-  expect not turn.starts_with("undo") and session.advice() == turn
-}
-
-test "a hint doesn't take back more turns than its own way needs" {
-  set_time_limit(120s)
-  lines = "d4,k e,c4,k e,a2,k e,f4,k n,a1,k e,go under c3,a4,b1,k e,c2,k e"
-  var session = in_village(1433, lines)
-  expect session.advice() == "undo 2" and session.advice() == "undo 2"
-}
-
-// Asks twice. If that's to undo, expects the next hint to lead somewhere that you haven't just
-// been.
-fn check_hint(take session: Session) {
-  advice = session.advice()
-  expect session.advice() == advice
-  if not advice.starts_with("undo") { return }
-
-  visited = session.turns.map(turn => turn.before) + [session.game]
-  _ = session.respond(advice)
-  turn = session.advice()
-  _ = session.respond(turn)
-  expect not turn.starts_with("undo") and not visited.has(session.game)
-}
-
-// The search is likeliest to change its mind about a player who is on a way that it hasn't shown.
-test "on a way of your own or off it, a hint holds, and never has you undo a turn to replay it" {
-  set_time_limit(120s)
-  seed = each(0..32)
-  var session = Session(astray(seed).game, []), rng = random.new(seed)
-  way = solver.solve(session.game) else return
-  for action in way.actions {
-    var wayward = copy session
-    wayward.blunder(edit rng, 4)
-    check_hint(session)
-    check_hint(wayward)
-    _ = session.respond(command.spell(action))
-  }
 }
 
 // Returns the things that an answer says were found, in its order.

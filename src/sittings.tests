@@ -5,6 +5,9 @@ import ./seeds { Puzzle }
 import ./session { Session }
 import ./solver
 
+// In village 23, these turns leave only the collar to find, at E2, under 1 sand that won't slide.
+pub const stuck_23 = "k e,go under d4,b3,k e,d1,k e,k e,b3,c2,k e,go under b4,e2,k s,k e,d2,k n"
+
 // Returns a sitting on the fixtures' staircase, after these lines, which have commas between.
 pub fn on_staircase(lines: Str = "") -> Session {
   line = solver.solve(staircase()) else panic("the staircase can be won")

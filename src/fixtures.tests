@@ -1,5 +1,6 @@
 // Villages for the tests of several modules.
 import random
+import ./boom { Thing }
 import ./command
 import ./dune { Dune, Slide }
 import ./game { Flask, Game, Move }
@@ -12,6 +13,21 @@ pub fn plot(name: Str) -> Plot { grid.plot_named(name) else panic("a plot's name
 
 pub fn on(name: Str) -> Spot { Spot { plot: plot(name) } }
 pub fn under(name: Str) -> Spot { Spot { plot: plot(name), is_below: true } }
+
+// The note of each length of slide, and the thing that answers it.
+pub const chord: [(Str, Thing); 5] = [
+  ("E, 165 Hz", :teacups),
+  ("C, 131 Hz", :collar),
+  ("A, 110 Hz", :shovel),
+  ("F, 87 Hz", :bell),
+  ("D, 73 Hz", :cistern),
+]
+
+// Where a thing hides, in the words that the game should use.
+pub fn true_place(game: Game, thing: Thing) -> Text {
+  spot = game.village.hiding_place(thing)
+  "{if spot.is_below { "in the cellar under" } else { "at" }} {grid.name_of(spot.plot)}"
+}
 
 // Reads turns as a player would type them, with commas between.
 pub fn turns(lines: Str) -> List<Action> {

@@ -128,6 +128,15 @@ test "the tunnel opens with the last of the fallen sand" {
   expect session.game.at == under("B2") and walls_of(session) == walls
 }
 
+test "a cleared vault can be walked through, and undoing the haul blocks it again" {
+  var session = in_village(14, "{shovel_14},dig west 3,west")
+  expect reply_below_map(edit session, "west").contains("\nYou are on the cistern's ledge.")
+  expect unwrapped_reply(edit session, "look").contains("│ cleared │")
+  undone = unwrapped_reply(edit session, "undo 3")
+  expect undone.contains("│░░░░░░░░░░│") and undone.contains("Water 50 ")
+  expect session == in_village(14, shovel_14)
+}
+
 test "hauled sand lies above the vault, which bears the next slide" {
   var session = in_village(14, "{shovel_14},dig west 3")
   expect reply_below_map(edit session, "go B2").contains("You are on 5 sand, over your house (B2).")

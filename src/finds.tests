@@ -5,7 +5,7 @@ import ./fixtures { after, chord, ramble, true_place }
 import ./game { Game }
 import ./grid { Spot }
 import ./session { Session }
-import ./sittings { in_village, on_staircase, unwrapped_reply, whole_reply }
+import ./sittings { in_village, on_staircase, reply_below_map, unwrapped_reply, whole_reply }
 import ./story
 
 test "a keepsake tells its story when it's found, and again from the bag" {
@@ -13,6 +13,27 @@ test "a keepsake tells its story when it's found, and again from the bag" {
     .contains("the school bell, and why there are two suns")
   expect whole_reply(on_staircase("e,k e"), "bag").contains("Miss Amal")
   expect not whole_reply(on_staircase(), "bag").contains("Miss Amal")
+}
+
+test "the bag follows the bell from unheard to found, and you can leave with just that" {
+  var session = in_village(11)
+  expect reply_below_map(edit session, "bag").count(", not yet heard.") == 5
+  session = in_village(11, "kick east,go B1,kick east")
+  expect reply_below_map(edit session, "bag") == """
+    Slide of 1, note E: the teacups, not yet heard.
+    Slide of 2, note C: the goat's collar, not yet heard.
+    Slide of 3, note A: Papa's shovel, not yet heard.
+    Slide of 4, note F: the school bell, at E2.
+    Slide of 5, note D: the cistern, in the cellar under B4.
+    """
+  for line in ["go E2", "kick south"] { _ = session.respond(line) }
+  expect unwrapped_reply(edit session, "kick east")
+    .contains("allowed to. Teacups chatter at C2. You have found the school bell, and why")
+  expect reply_below_map(edit session, "bag")
+    .contains("Slide of 4, note F: the school bell, and why there are two suns.\nThe school bell,")
+  _ = session.respond("go F1")
+  expect unwrapped_reply(edit session, "leave")
+    .ends_with("whenever the dune moves. Water 44 ▮▮▮▮▮▮▮▮▮ keepsakes 1 of 4")
 }
 
 test "all through a game, the bag and your surroundings tell the truth about each thing" (

@@ -72,6 +72,15 @@ test "a hint reckons with the water that you really have" {
   expect not usual_session.advice().starts_with("undo")
 }
 
+test "after running dry on a small flask, a restart brings back the first hint" {
+  var session = in_village(11, "south,north,hint,hint,go F4,go E4", flask: 18)
+  expect unwrapped_reply(edit session, "go A4").starts_with("You haven't enough water")
+  for line in ["go C4", "east", "west"] { _ = session.respond(line) }
+  expect unwrapped_reply(edit session, "east").contains("Your flask is dry")
+  expect unwrapped_reply(edit session, "restart").ends_with("You take back 7 turns.")
+  expect session.game.water == 18 and session.advice() == "go A4"
+}
+
 // A position keeps its hint.
 
 test "after a restart, a hint doesn't repeat the steps that you wasted" {

@@ -4,7 +4,7 @@ import ./fixtures { chord, ramble, true_place }
 import ./game { Game }
 import ./grid { Direction, Plot, Spot, plot_count }
 import ./session { Session, walls_of }
-import ./sittings { on_staircase, unwrapped_reply, whole_reply }
+import ./sittings { in_village, on_staircase, reply_below_map, unwrapped_reply, whole_reply }
 import ./story
 
 test "a kick does what its preview said, and the thing with that note answers" {
@@ -14,6 +14,37 @@ test "a kick does what its preview said, and the thing with that note answers" {
   expect kicked.contains("1 sand slides 5 plots, onto the gate (F1).")
   expect kicked.contains("(D, 73 Hz)")
   expect kicked.contains("The cistern moans, and its seal cracks, in the cellar under A3.")
+}
+
+test "in village 11, any plot's slopes are listed and previewed, as they are now" {
+  var session = in_village(11)
+  from_a1 = "→ east: 2 sand slides 5 to F1, note D (cistern), bares A1"
+  expect reply_below_map(edit session, "preview") == "  {from_a1}"
+  expect reply_below_map(edit session, "preview east").ends_with("\nFrom A1 {from_a1}")
+  expect reply_below_map(edit session, "preview B1 south")
+    .ends_with("\nFrom B1 ↓ south: 1 sand slides 2 to B3, note C (collar), BREAKS A CELLAR ROOF")
+  expect reply_below_map(edit session, "preview E2").lines() == [
+    "  ↑ north: 1 sand slides 1 to E1, note E (teacups)",
+    "  ↓ south: 2 sand slides 1 to E3, note E (teacups)",
+    "  → east: 2 sand slides 1 to F2, note E (teacups)",
+  ]
+  expect reply_below_map(edit session, "preview C2") == "  Nothing will slide from C2."
+  expect reply_below_map(edit session, "preview C2 east")
+    == "That slope is too gentle. The next plot has to be 2 or more lower."
+  expect reply_below_map(edit session, "preview A1 north")
+    == "That's the edge of the village, and nothing slides that way."
+  expect reply_below_map(edit session, "kick east") == """
+    Water 58 ▮▮▮▮▮▮▮▮▮▮▮▮   keepsakes 0 of 4
+    You kick, and 2 sand slides 5 plots, onto the gate (F1).
+        B O O O O O O M M M M M    (D, 73 Hz)
+    The date palms. One has kept a green leaf up in the air all this time.
+    The cistern moans, and its seal cracks, in the cellar under B4.
+    You are in the date palms (A1), on the bare floor.
+      Nothing will slide from A1.
+    """
+  expect reply_below_map(edit session, "preview east") == "There's no sand there to slide."
+  expect reply_below_map(edit session, "preview E2 north")
+    .ends_with("\nFrom E2 ↑ north: 1 sand slides 1 to E1, note E (teacups)")
 }
 
 // Previews a slope from afar, then goes and kicks it. What's expected is worked out from the sand.

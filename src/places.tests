@@ -4,7 +4,7 @@ import ./fixtures { ramble }
 import ./game { Game }
 import ./grid { Direction, Plot }
 import ./session { Session }
-import ./sittings { in_village, on_staircase, unwrapped_reply, whole_reply }
+import ./sittings { in_village, on_staircase, reply_below_map, unwrapped_reply, whole_reply }
 import ./story
 
 test "a neighbor's house keeps its name when it's buried again" {
@@ -37,4 +37,22 @@ test "all through a game, a place is only mistaken for your house until it has b
 
 test "a vault that has never fallen still warns of its crack" {
   expect whole_reply(on_staircase("s,k e"), "go under b3").ends_with("It wouldn't bear a slide.")
+}
+
+test "in village 5's tunnel, each cellar is described, and only stairs lead up" {
+  var session = in_village(5, "kick east,go under B4")
+  no_stairs = "No stairs lead that way from here. They're in the two yards."
+  expect reply_below_map(edit session, "kick east") == "There's nothing to kick down here."
+  expect reply_below_map(edit session, "south") == "The tunnel doesn't go that way."
+  expect reply_below_map(edit session, "up") == no_stairs
+  expect reply_below_map(edit session, "preview A3 east")
+    .ends_with("\nFrom A3 → east: 2 sand slides 5 to F3, note D (cistern), bares A3")
+  ledge = """
+    Water 54 ▮▮▮▮▮▮▮▮▮▮▮   keepsakes 1 of 4
+    You are on the cistern's ledge. Your breath comes back to you, much larger.
+    Something is stuck fast here. A slide of 5 would loosen it.
+    """
+  expect reply_below_map(edit session, "go under B2") == ledge
+  expect reply_below_map(edit session, "up") == no_stairs
+  expect reply_below_map(edit session, "look") == ledge
 }

@@ -1,6 +1,6 @@
 // The sitting itself. Kicks, digs, finds, places and hints each have a file of their own.
 import ./fixtures { ramble }
-import ./sittings { on_staircase, unwrapped_reply, whole_reply }
+import ./sittings { in_village, on_staircase, reply_below_map, unwrapped_reply, whole_reply }
 
 // These two let the tests in other files see a session's private parts.
 pub fn walls_of(session: Session) -> Walls { session.walls }
@@ -84,6 +84,20 @@ test "at any point in a game, a preview or a mistyped line changes nothing" (
   }
 }
 
+test "each refused turn says why" {
+  (line, reason) = each(
+    ("leave", "You can only leave by the gate."),
+    ("north", "There's only open desert that way."),
+    ("down", "No stairs lead that way from here. They're in the two yards."),
+    ("go under C3", "You can't get there from here. Cellars are reached by a bare yard's stairs."),
+    ("go A1", "You're already there."),
+    ("kick south", "That slope is too gentle. The next plot has to be 2 or more lower."),
+  )
+  start = in_village(11)
+  var session = copy start
+  expect session.respond(line).text() == reason and session == start
+}
+
 test "a trip that's a sip too far isn't begun, and leaves nothing to undo" {
   pacing = "e,w,".repeat(18) + "e,w"
   expect on_staircase(pacing).game.water == 3
@@ -100,6 +114,18 @@ test "undo takes back a whole trip, and restart takes back everything" {
   expect on_staircase("k e,e,k e,undo 2") == on_staircase("k e")
   expect whole_reply(on_staircase("k e"), "undo 2") == "You have only taken 1 turn."
   expect whole_reply(on_staircase(), each("undo", "restart")) == "There's nothing to take back."
+}
+
+test "undoing a kick sends the viper home, and you can still walk out with nothing" {
+  var session = in_village(11, "go C4,kick east")
+  expect reply_below_map(edit session, "undo 3") == "You have only taken 2 turns."
+  expect reply_below_map(edit session, "undo 2")
+    .ends_with("\nNo, that isn't how it went. You take back 2 turns.")
+  expect reply_below_map(edit session, "go E1").ends_with("\nA horned viper watches your ankles.")
+  expect reply_below_map(edit session, "go F1")
+    .ends_with("\nThe truck is here, whenever you want to `leave`.")
+  expect unwrapped_reply(edit session, "leave")
+    .ends_with("Perhaps it was right. Water 52 ▮▮▮▮▮▮▮▮▮▮▮ keepsakes 0 of 4")
 }
 
 test "`undo 0` is a slip, like `undo -1`, and doesn't deny that there are turns" {

@@ -26,9 +26,9 @@ fn refuse_flask(flask: Flask, reason: LogLine) -> cli.Error {
 
 fn fit_village(seed: Int, flask: Flask) -> Puzzle {
   usual = Puzzle(seed)
-  usual.with_flask(flask) else fail refuse_flask(
+  usual.search_flasks_up_to(flask) else fail refuse_flask(
     flask,
-    "found no way to win village {seed} on it, but {usual.limit_above(flask)} is enough",
+    "found no way to win village {seed} on it, but {usual.limit_after_refusal(flask)} is enough",
   )
 }
 
@@ -43,7 +43,7 @@ fn draw_village(flask: Flask) -> (Int, Puzzle) {
     seed = Random.below(random_seeds)
 
     // Drawing another village is quicker than searching this one on every smaller flask.
-    if Puzzle(seed).solved_on(flask) is some(puzzle) { return (seed, puzzle) }
+    if Puzzle(seed).search_one_flask(flask) is some(puzzle) { return (seed, puzzle) }
   }
 
   seed = thrifty[Random.below(thrifty.size)]

@@ -46,6 +46,14 @@ pub fn wins(start: Game, actions: [Action]) -> Bool {
   game.is_won() and game.progress(:cistern) == :found
 }
 
+// A way is replayed before it's trusted, so that a fault in the search can't reach a player.
+fn replayed(start: Game, solution: [Action]) -> Puzzle {
+  proved require start.is_fresh(start.water)
+
+  if not wins(start, solution) { panic("a way that was found wins when it's replayed") }
+  Puzzle { start, solution }
+}
+
 // Most random villages are passed over, but a keeper usually turns up within a tenth of a second.
 // It may use no port, so that nothing but the seed can choose the village.
 pub fn Puzzle.new(seed: Int) -> Puzzle uses nothing {
@@ -56,79 +64,79 @@ pub fn Puzzle.new(seed: Int) -> Puzzle uses nothing {
     layout = village.lay_out(edit rng)
     start = Game(layout, layout.bury(edit rng))
     line = solver.solve(start, :without_digs) else continue
-    if not is_worth_playing(line) { continue }
-    if not wins(start, line.actions) { panic("the solver's way wins when it's played") }
-    return Puzzle { start, solution: line.actions }
+    if is_worth_playing(line) { return replayed(start, line.actions) }
   }
 }
-
-// Returns the same village with another flask, or none if that's below the village's limit, which
-// is the smallest flask that a way to win is found on.
-pub fn Puzzle.with_flask(self, flask: Flask) -> Puzzle? uses nothing {
-  claim if result is some(puzzle) {
-    puzzle.start.is_fresh(flask)
-      and puzzle.start.village == @start.village
-      and puzzle.start.dune == @start.dune
-  }
-
-  // A flask that the solution wins on is always given, and keeps that solution for its hints.
-  claim if wins(Game(@start.village, @start.dune, flask), @solution) {
-    result is some(puzzle) and puzzle.solution == @solution
-  }
-
-  claim if flask == @start.water { result == self }
-  claim if @solved_on(flask) is some(puzzle) { result == puzzle }
-  claim (result is none) == every searched in 1..=flask { @solved_on(searched) is none }
-
-  // The search can miss on one flask a way that it finds on a smaller one.
-  for searched in reverse 1..flask + 1 {
-    found = @solved_on(searched) else continue
-    start = @start_with(flask)
-    if not wins(start, found.solution) { panic("a way that wins still wins with more water") }
-    return Puzzle { start, solution: found.solution }
-  }
-
-  none
-}
-
-// Returns the village's limit, given a flask that it has refused. That saves searching those again.
-pub fn Puzzle.limit_above(self, refused: Flask) -> Flask {
-  claim result > refused and @solved_on(result) is not none
-  claim every flask in refused + 1..result { @solved_on(flask) is none }
-
-  for flask in refused + 1..=@start.water {
-    if @solved_on(flask) is not none { return flask }
-  }
-
-  panic("the solution wins on its own flask")
-}
-
-// Looks for a way on just this flask. If it finds one, that's the puzzle that `with_flask` gives.
-pub fn Puzzle.solved_on(self, flask: Flask) -> Puzzle? uses nothing {
-  claim if result is some(puzzle) { puzzle.start == @start_with(flask) }
-
-  start = @start_with(flask)
-  if wins(start, @solution) { return Puzzle { start, solution: @solution } }
-
-  // The solution was found with water to spare, and there's often a thriftier one.
-  line = try solver.solve_thoroughly(start)
-  if not wins(start, line.actions) { panic("the solver's way wins when it's played") }
-  Puzzle { start, solution: line.actions }
-}
-
-// A village has one limit, which every refusal names. It gives just the flasks from there up.
-pub proof fn has_one_limit(usual: Puzzle, refused: Flask, flask: Flask) {
-  claim if usual.with_flask(refused) returns none
-      and usual.limit_above(refused) returns limit
-      and usual.with_flask(flask) returns given {
-    (given is not none) == (flask >= limit)
-  }
-}
-
-fn Puzzle.start_with(self, flask: Flask) -> Game { Game(@start.village, @start.dune, flask) }
 
 fn is_worth_playing(line: Line) -> Bool {
   line.game.progress(:cistern) == :found
     and line.game.water >= min_spare_water
     and line.actions.count(action => action is :move(:kick(_))) >= min_kicks
 }
+
+// The flask has one rule. A village's limit is the smallest flask that a search finds a way on. It
+// gives just the flasks from there up, and every refusal names that limit.
+pub proof fn has_one_limit(usual: Puzzle, refused: Flask, flask: Flask) {
+  claim if usual.search_flasks_up_to(refused) returns none
+      and usual.limit_after_refusal(refused) returns limit
+      and usual.search_flasks_up_to(flask) returns given {
+    (given is not none) == (flask >= limit)
+  }
+}
+
+// Returns the same village with this flask, or none if that's below its limit. A search can miss on
+// one flask a way that it finds on a smaller one, so each smaller one is searched before giving up.
+pub fn Puzzle.search_flasks_up_to(self, flask: Flask) -> Puzzle? uses nothing {
+  // You get a new game with just that water, and nothing else in the village changes.
+  claim if result is some(puzzle) {
+    puzzle.start.is_fresh(flask)
+      and puzzle.start.village == @start.village
+      and puzzle.start.dune == @start.dune
+  }
+
+  // A flask that the solution wins on, such as the usual one, is given and keeps the same hints.
+  claim if wins(Game(@start.village, @start.dune, flask), @solution) {
+    result is some(puzzle) and puzzle.solution == @solution
+  }
+
+  // A village that's drawn at random, by searching one flask, is the same when its seed is typed.
+  claim if @search_one_flask(flask) is some(puzzle) { result == puzzle }
+
+  // Just the flasks below the limit are refused. `has_one_limit` rests on this.
+  claim (result is none) == every searched in 1..=flask { @search_one_flask(searched) is none }
+
+  for searched in reverse 1..flask + 1 {
+    if @search_one_flask(searched) is some(found) {
+      return replayed(@new_game(flask), found.solution)
+    }
+  }
+
+  none
+}
+
+// Returns the village's limit. The refusal has searched the smaller flasks, so this skips them.
+pub fn Puzzle.limit_after_refusal(self, refused: Flask) -> Flask {
+  proved require every flask in 1..=refused { @search_one_flask(flask) is none }
+  claim result > refused and @search_one_flask(result) is not none
+  claim every flask in 1..result { @search_one_flask(flask) is none }
+
+  for flask in refused + 1..=@start.water {
+    if @search_one_flask(flask) is not none { return flask }
+  }
+
+  panic("the solution wins on its own flask")
+}
+
+// Looks for a way on just this flask. Finding none doesn't show that it's below the limit.
+pub fn Puzzle.search_one_flask(self, flask: Flask) -> Puzzle? uses nothing {
+  claim if result is some(puzzle) { puzzle.start == @new_game(flask) }
+
+  start = @new_game(flask)
+  if wins(start, @solution) { return Puzzle { start, solution: @solution } }
+
+  // The solution was found with water to spare, and there's often a thriftier one.
+  line = try solver.solve_thoroughly(start)
+  replayed(start, line.actions)
+}
+
+fn Puzzle.new_game(self, flask: Flask) -> Game { Game(@start.village, @start.dune, flask) }

@@ -47,10 +47,10 @@ test "the replay rejects a way that digs" {
 test "a flask changes nothing but the water, and is only given if it wins" {
   set_time_limit(120s)
   usual = Puzzle(11)
-  expect usual.with_flask(60) == usual and ample_flask(usual) == 18
-  expect usual.with_flask(17) is none  // By `has_one_limit`, so is every smaller flask.
+  expect usual.search_flasks_up_to(60) == usual and ample_flask(usual) == 18
+  expect usual.search_flasks_up_to(17) is none  // By `has_one_limit`, so is every smaller flask.
   for flask in 18..=99 {
-    puzzle = usual.with_flask(flask) else panic("village 11 can be won on {flask}")
+    puzzle = usual.search_flasks_up_to(flask) else panic("village 11 can be won on {flask}")
     expect puzzle.start.water == flask and wins(puzzle.start, puzzle.solution)
     expect Game(puzzle.start.village, puzzle.start.dune) == usual.start
   }
@@ -61,10 +61,10 @@ test "a flask that's too small for the solution is given just when another way w
   set_time_limit(120s)
   (seed, least) = each((1, 18), (3, 11), (4, 15), (5, 13), (9, 11), (20, 10), (24, 16), (30, 13))
   usual = Puzzle(seed)
-  expect ample_flask(usual) > least and usual.with_flask(least - 1) is none
-  expect usual.limit_above(least - 1) == least
+  expect ample_flask(usual) > least and usual.search_flasks_up_to(least - 1) is none
+  expect usual.limit_after_refusal(least - 1) == least
   for flask in least..=ample_flask(usual) {
-    puzzle = usual.with_flask(flask) else panic("village {seed} can be won on {flask}")
+    puzzle = usual.search_flasks_up_to(flask) else panic("village {seed} can be won on {flask}")
     expect puzzle.start.water == flask and wins(puzzle.start, puzzle.solution)
   }
 }
@@ -73,8 +73,8 @@ test "a thrifty village can be won on its smallest flask, and on every larger on
   set_time_limit(120s)
   (seed, least) = each(thriftiest)
   usual = Puzzle(seed)
-  expect usual.with_flask(least - 1) is none and not thrifty_seeds(least - 1).has(seed)
+  expect usual.search_flasks_up_to(least - 1) is none and not thrifty_seeds(least - 1).has(seed)
   for flask in least..=99 {
-    expect usual.with_flask(flask) is not none and thrifty_seeds(flask).has(seed)
+    expect usual.search_flasks_up_to(flask) is not none and thrifty_seeds(flask).has(seed)
   }
 }

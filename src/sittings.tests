@@ -16,7 +16,7 @@ pub fn on_staircase(lines: Str = "") -> Session {
 
 // The same, in a real village.
 pub fn in_village(seed: Int, lines: Str = "", flask: Flask = starting_water) -> Session {
-  puzzle = Puzzle(seed).with_flask(flask) else panic("the flask is enough")
+  puzzle = Puzzle(seed).search_flasks_up_to(flask) else panic("the flask is enough")
   after_typing(Session(puzzle.start, puzzle.solution), lines)
 }
 

@@ -3,6 +3,7 @@ import cli
 import io
 import terminal
 import ./game { Flask, starting_water }
+import ./random_village
 import ./seeds { Puzzle }
 import ./session { Session }
 
@@ -13,12 +14,6 @@ data Options {
 }
 
 Options is cli.Cli { seed as "--seed N", water as "--water N" }
-
-// Any seed will do, but one that's chosen for the player should be easy to write down.
-const random_seeds = 100_000
-
-// Each takes a tenth of a second or so. After this many, one that's known to be thrifty is used.
-const max_draws = 20
 
 fn refuse_flask(flask: Flask, reason: LogLine) -> cli.Error {
   cli.invalid("dune", "--water {flask} is too little: {reason}")
@@ -32,24 +27,6 @@ fn fit_village(seed: Int, flask: Flask) -> Puzzle {
   )
 }
 
-// Returns a village that the flask can win, and its seed.
-fn draw_village(flask: Flask) -> (Int, Puzzle) {
-  thrifty = seeds.thrifty_seeds(flask)
-  if thrifty.is_empty() {
-    fail refuse_flask(flask, "no village is known that can be won on it")
-  }
-
-  for _ in 0..max_draws {
-    seed = Random.below(random_seeds)
-
-    // Drawing another village is quicker than searching this one on every smaller flask.
-    if Puzzle(seed).search_one_flask(flask) is some(puzzle) { return (seed, puzzle) }
-  }
-
-  seed = thrifty[Random.below(thrifty.size)]
-  (seed, fit_village(seed, flask))
-}
-
 fn play(options: Options) {
   // The game that's played has the water that was asked for, and its solution was replayed on that.
   claim before Session.new(start, solution) {
@@ -59,7 +36,8 @@ fn play(options: Options) {
   flask = options.water else starting_water
   (seed, puzzle) = match options.seed {
     some(chosen) => (chosen, fit_village(chosen, flask))
-    none => draw_village(flask)
+    none => random_village.draw(flask)
+      else fail refuse_flask(flask, "no village is known that can be won on it")
   }
 
   palette = terminal.palette(:output)

@@ -11,27 +11,6 @@ const min_spare_water = 30
 // With fewer kicks than this, their order hardly matters.
 const min_kicks = 7
 
-// Of some 30,000 villages, these need the fewest sips. Each is a seed, and its smallest flask.
-const thriftiest: List<(Int, Flask)> = [
-  (58077, 5),
-  (63245, 5),
-  (4981, 6),
-  (5492, 6),
-  (8054, 6),
-  (11789, 6),
-  (12400, 6),
-  (51848, 6),
-  (52731, 6),
-  (57199, 6),
-  (63436, 6),
-  (65043, 6),
-]
-
-// Returns some seeds that the flask can win. For a tiny one, they'd take minutes to find by chance.
-pub fn thrifty_seeds(flask: Flask) -> List<Int> {
-  thriftiest.filter(((_, least)) => least <= flask).map(((seed, _)) => seed)
-}
-
 pub type Puzzle { pub readonly start: Game, pub readonly solution: List<Action> }
   claim @start.is_fresh(@start.water) and wins(@start, @solution)
 

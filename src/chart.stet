@@ -8,7 +8,8 @@ import ./game { Game }
 import ./grid { Direction, Plot, Spot, plot_count }
 import ./page { Page }
 import ./story
-import ./village { Cellar, Village }
+import ./tunnel { Cellar }
+import ./village { Village }
 import ./walls { Walls }
 
 // What each row of a panel is for, when something is written over its picture.
@@ -52,9 +53,10 @@ fn draw_surface(edit canvas: Canvas, game: Game, seen: Walls) {
 
 fn draw_tunnel(edit canvas: Canvas, game: Game) {
   tunnel = game.village.tunnel
-  for i, plot in tunnel {
+  for cellar in Cellar.all {
+    plot = tunnel.plot_of(cellar)
     for y, row in art.drawing("cellar") { canvas.put(plot, 0, y, row.text, row.ink) }
-    canvas.center(plot, mark_row, cellar_label(game, Cellar.all[i], plot), :sand)
+    canvas.center(plot, mark_row, cellar_label(game, cellar, plot), :sand)
   }
 
   // A mark can share your row, since a loose thing is picked up as soon as you reach it.
@@ -66,9 +68,10 @@ fn draw_tunnel(edit canvas: Canvas, game: Game) {
   }
 
   // A passage is drawn from its western or northern end.
-  for i in 1..tunnel.size {
-    end = min(tunnel[i - 1], tunnel[i])
-    if grid.row_of(tunnel[i - 1]) == grid.row_of(tunnel[i]) {
+  for i in 1..tunnel.plots.size {
+    (from, to) = (tunnel.plots[i - 1], tunnel.plots[i])
+    end = min(from, to)
+    if grid.row_of(from) == grid.row_of(to) {
       canvas.put(end, panel_width - 1, player_row, "╞═╡", :plain)
     } else {
       for y, piece in ["╥", "║", "╨"] { canvas.center(end, label_row + y, piece, :plain) }
@@ -120,7 +123,7 @@ fn draw_path(edit canvas: Canvas, direction: Direction, slide: Slide) {
 
 fn draw_crayon(edit canvas: Canvas, village: Village) {
   // A village is always scribbled in the same way.
-  var hand = random.new(village.tunnel.sum() * plot_count + village.big_house)
+  var hand = random.new(village.tunnel.plots.sum() * plot_count + village.big_house)
   for plot, place in village.places {
     if village.is_in_big_house(plot) and plot != village.big_house { continue }
     name = if plot == village.big_house { "big_house" } else { place.name }

@@ -172,7 +172,7 @@ fn check_marks(map: Str, game: Game, is_tunnel: Bool) {
 fn check_cellars(map: Str, game: Game) {
   for plot in 0..plot_count {
     rows = panel(map, grid.name_of(plot)).lines()
-    i = game.village.tunnel.find(plot) else {
+    i = game.village.tunnel.plots.find(plot) else {
       expect rows.all(row => row.is_blank())
       continue
     }

@@ -148,12 +148,13 @@ test "hauled sand lies above the vault, which bears the next slide" {
   expect session.game.dune.sand[plot("B2")] == 3 and session.game.dune.fallen_sand == 0
 }
 
-// The rules of digging, a shovelful at a time. Returns the refusal, or else moves the sand.
+// The rules of digging, a shovelful at a time. Returns the refusal, or else moves the sand. It's a
+// check on the code, so it has its own idea of which cellar is which.
 fn dig_slowly(game: Game, direction: Direction, count: Int, edit sand: List<Int>) -> Text? {
   if game.progress(:shovel) != :found { return "You have nothing to dig with." }
   next = grid.neighbor(game.at.plot, direction)
   if next is none and not game.at.is_below { return "There's only open desert that way." }
-  [_, cistern, vault, home, _] = game.village.tunnel
+  [_, cistern, vault, home, _] = game.village.tunnel.plots
   faces_vault = [cistern, home].has(game.at.plot) and next == vault
   from = if game.at.is_below { plot_count } else { game.at.plot }  // The vault's sand comes last.
   if sand[from] == 0 or (game.at.is_below and not faces_vault) { return "There's no sand to dig." }

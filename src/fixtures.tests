@@ -7,6 +7,7 @@ import ./game { Flask, Game, Move }
 import ./grid { Direction, Plot, Spot, plot_count }
 import ./route { Action }
 import ./seeds { Puzzle }
+import ./tunnel { Tunnel }
 import ./village { Place, Village }
 
 pub fn plot(name: Str) -> Plot { grid.plot_named(name) else panic("a plot's name") }
@@ -71,7 +72,7 @@ pub fn staircase() -> Game {
     start: plot("A1"),
     gate: plot("F1"),
     viper_den: plot("A4"),
-    tunnel: [plot("A2"), plot("A3"), plot("B3"), plot("B2"), plot("C2")],
+    tunnel: Tunnel { plots: [plot("A2"), plot("A3"), plot("B3"), plot("B2"), plot("C2")] },
     hiding_places: [on("E1"), on("D1"), under("B2"), on("B1"), under("A3")],
   }
 
@@ -119,7 +120,8 @@ fn walk_at_random(edit rng: random.Rng, take game: Game) -> List<Game> {
 fn with_shovel(edit rng: random.Rng, caves_in: Bool) -> Game {
   loop {
     var game = draw_start(edit rng)
-    [_, _, _, home, fig_yard] = game.village.tunnel
+    home = game.village.tunnel.plot_of(:home)
+    fig_yard = game.village.tunnel.plot_of(:fig_stairs)
     {
       if caves_in { kick_first(edit game, slide => slide.falls_through) }
       kick_first(edit game, slide => slide.length == 3)

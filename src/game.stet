@@ -108,7 +108,7 @@ pub fn Game.step(self, from: Spot, way: Way) -> Step {
   match way {
     :along(direction) if from.is_below => {
       plot = grid.neighbor(from.plot, direction) else fail Refusal.wall
-      if not @village.tunnel_joins(from.plot, plot) { fail Refusal.wall }
+      if not @village.tunnel.joins(from.plot, plot) { fail Refusal.wall }
       if plot == @dune.cracked_roof and @dune.is_vault_blocked() { fail Refusal.caved_in }
       Step { to: Spot { plot, is_below: true } }
     }
@@ -119,7 +119,10 @@ pub fn Game.step(self, from: Spot, way: Way) -> Step {
     }
     :down | :up => {
       is_below = way == :down
-      if is_below == from.is_below or not @village.has_stairs(from.plot) { fail Refusal.no_stairs }
+      if is_below == from.is_below or not @village.tunnel.has_stairs(from.plot) {
+        fail Refusal.no_stairs
+      }
+
       if not @dune.is_bare(from.plot) { fail Refusal.stairs_buried }
       Step { to: Spot { plot: from.plot, is_below } }
     }
@@ -147,11 +150,11 @@ pub fn Game.preview_dig(self, direction: Direction, count: Shovelfuls) -> Dig {
 
 // Whether the move can be made, given enough water.
 spec fn Game.allows(self, move: Move) -> Bool {
-  are_stairs_open = @village.has_stairs(@at.plot) and @dune.sand[@at.plot] == 0
+  are_stairs_open = @village.tunnel.has_stairs(@at.plot) and @dune.sand[@at.plot] == 0
   not @has_left and match move {
     :walk(:along(direction)) => grid.neighbor(@at.plot, direction) is some(next) and {
       is_blocked = next == @dune.cracked_roof and @dune.fallen_sand > 0
-      not @at.is_below or (@village.tunnel_joins(@at.plot, next) and not is_blocked)
+      not @at.is_below or (@village.tunnel.joins(@at.plot, next) and not is_blocked)
     }
     :walk(:down) => not @at.is_below and are_stairs_open
     :walk(:up) => @at.is_below and are_stairs_open
@@ -213,7 +216,7 @@ pub fn Game.play(edit self, move: Move) -> Shift? {
     @water < old @water
   }
 
-  claim if @at.is_below and @at != old @at { @village.tunnel.has(@at.plot) }
+  claim if @at.is_below and @at != old @at { @village.tunnel.plots.has(@at.plot) }
 
   // Only a kick or a dig moves sand, and it does what was previewed.
   claim if succeeds {

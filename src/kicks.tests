@@ -72,7 +72,7 @@ fn check_forecast(game: Game, from: Plot, direction: Direction) {
   }
 
   heap = List.filled_by(plot_count, plot => sand[plot] - game.dune.sand[plot]).find(amount)
-  to = heap else game.village.tunnel[2]
+  to = heap else game.village.tunnel.plot_of(:vault)
   length = grid.distance(from, to)
   (note, thing) = chord[length - 1]
   var expected = "From {name} {direction.arrow} {direction.name}: {amount} sand slides {length}"

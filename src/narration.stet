@@ -136,7 +136,7 @@ pub fn tell_finds(edit page: Page, before: Game, after: Game) {
 pub fn tell_surroundings(edit page: Page, game: Game, seen: Walls) {
   plot = game.at.plot
   if game.at.is_below {
-    cellar = game.village.cellar_under(plot) else panic("only cellars are below")
+    cellar = game.village.tunnel.cellar_under(plot) else panic("only cellars are below")
     is_cleared = cellar == :vault and game.dune.has_caved_in
     page.say(if is_cleared { story.inside_cleared_vault } else { story.inside(cellar) })
   } else if game.dune.is_bare(plot) {
@@ -148,7 +148,10 @@ pub fn tell_surroundings(edit page: Page, game: Game, seen: Walls) {
   if not game.at.is_below {
     list_slopes(edit page, game, plot)
     if plot == game.viper { page.say("A horned viper watches your ankles.", :red) }
-    if game.village.has_stairs(plot) and game.dune.is_bare(plot) { page.say("You can go `down`.") }
+    if game.village.tunnel.has_stairs(plot) and game.dune.is_bare(plot) {
+      page.say("You can go `down`.")
+    }
+
     if game.is_at_gate() { page.say("The truck is here, whenever you want to `leave`.") }
   }
 

@@ -144,7 +144,7 @@ fn is_worth_digging(before: Game, after: Game) -> Bool {
 fn is_on_the_way(game: Game, thing: Thing) -> Bool {
   spot = game.village.hiding_place(thing)
   if spot.is_below {
-    game.village.has_stairs(game.at.plot)
+    game.village.tunnel.has_stairs(game.at.plot)
   } else {
     grid.distance(game.at.plot, spot.plot) <= 1
   }
@@ -199,7 +199,7 @@ fn worth(progress: Progress, sand: Int) -> Int {
 
 // While the vault is blocked, only the fig yard's stairs lead to the shovel.
 fn sand_before_shovel(game: Game) -> Int {
-  [_, _, _, _, fig_yard] = game.village.tunnel
+  fig_yard = game.village.tunnel.plot_of(:fig_stairs)
   if game.dune.is_vault_blocked() {
     game.dune.sand[fig_yard]
   } else {
@@ -209,7 +209,8 @@ fn sand_before_shovel(game: Game) -> Int {
 
 fn sand_in_the_way(game: Game, thing: Thing) -> Int {
   spot = game.village.hiding_place(thing)
-  [first_yard, _, _, _, last_yard] = game.village.tunnel
+  well_yard = game.village.tunnel.plot_of(:well_stairs)
+  fig_yard = game.village.tunnel.plot_of(:fig_stairs)
   sand = game.dune.sand
-  if spot.is_below { min(sand[first_yard], sand[last_yard]) } else { sand[spot.plot] }
+  if spot.is_below { min(sand[well_yard], sand[fig_yard]) } else { sand[spot.plot] }
 }

@@ -1,6 +1,7 @@
 // The village as it really was, and the family's story.
 import ./boom { Note, Thing }
-import ./village { Cellar, Place }
+import ./tunnel { Cellar }
+import ./village { Place }
 
 pub const title = "THE HOUSE UNDER THE DUNE"
 

@@ -47,7 +47,8 @@ fn may_walk_out(village: Village, from: Spot, things: [Progress; thing_count], s
 
 fn steps_between(village: Village, from: Spot, to: Spot) -> Int {
   if from.is_below == to.is_below { return grid.distance(from.plot, to.plot) }
-  [well_yard, _, _, _, fig_yard] = village.tunnel
+  well_yard = village.tunnel.plot_of(:well_stairs)
+  fig_yard = village.tunnel.plot_of(:fig_stairs)
   1 + min(
     grid.distance(from.plot, well_yard) + grid.distance(well_yard, to.plot),
     grid.distance(from.plot, fig_yard) + grid.distance(fig_yard, to.plot),

@@ -2,7 +2,8 @@
 import random
 import ./boom { Thing, thing_count }
 import ./dune { Dune }
-import ./grid { Direction, Plot, Spot, plot_count }
+import ./grid { Plot, Spot, plot_count }
+import ./tunnel { Tunnel }
 
 pub type Place =
   | home
@@ -30,54 +31,17 @@ pub type Place =
   | market
   | graves
 
-// The cellars, in the order that the old water tunnel joins them. Only its ends have stairs.
-pub table Cellar | has_stairs: Bool {
-  well_stairs    | true
-  cistern        | false
-  vault          | false
-  home           | false
-  fig_stairs     | true
-}
-
-pub const cellar_count = 5
-
 pub data Village {
   places: [Place; plot_count],
   big_house: Plot,  // The north-west plot of its four.
   start: Plot,
   gate: Plot,
   viper_den: Plot,
-  tunnel: [Plot; cellar_count],
+  tunnel: Tunnel,
   hiding_places: [Spot; thing_count],
 }
 
 pub fn Village.hiding_place(self, thing: Thing) -> Spot { @hiding_places[Int(thing)] }
-
-pub fn Village.cellar_under(self, plot: Plot) -> Cellar? { Cellar.all[try @tunnel.find(plot)] }
-
-spec fn Village.tunnel_crosses_itself(self) -> Bool {
-  any i in 0..cellar_count {
-    any j in 0..i { @tunnel[i] == @tunnel[j] }
-  }
-}
-
-pub fn Village.has_stairs(self, plot: Plot) -> Bool {
-  claim if not @tunnel_crosses_itself() {
-    result == (plot == @tunnel[0] or plot == @tunnel[cellar_count - 1])
-  }
-
-  @cellar_under(plot)?.has_stairs else false
-}
-
-pub fn Village.tunnel_joins(self, from: Plot, to: Plot) -> Bool {
-  claim if not @tunnel_crosses_itself() {
-    result == any i in 1..cellar_count {
-      (@tunnel[i - 1], @tunnel[i]) == (from, to) or (@tunnel[i - 1], @tunnel[i]) == (to, from)
-    }
-  }
-
-  @tunnel.find(from) is some(a) and @tunnel.find(to) is some(b) and (a - b).abs() == 1
-}
 
 pub fn Village.is_in_big_house(self, plot: Plot) -> Bool { block_at(@big_house).has(plot) }
 
@@ -95,13 +59,14 @@ pub fn lay_out(edit rng: random.Rng) -> Village {
   gate = plot_in(edit rng, grid.columns - 1)
   house_column = rng.between(1, grid.columns - 3)
   big_house = plot_in(edit rng, house_column, last_row: grid.rows - 2)
-  tunnel = dig_tunnel(edit rng, block_at(big_house))
-  [well_yard, cistern, _, home, fig_yard] = tunnel
+  tunnel = Tunnel(edit rng, block_at(big_house))
+  cistern = tunnel.plot_of(:cistern)
+  home = tunnel.plot_of(:home)
 
   var fixed = Map<Plot, Place>()
   fixed[gate] = :gate
-  fixed[well_yard] = :well_yard
-  fixed[fig_yard] = :fig_yard
+  fixed[tunnel.plot_of(:well_stairs)] = :well_yard
+  fixed[tunnel.plot_of(:fig_stairs)] = :fig_yard
   fixed[home] = :home
   var next_door = block_at(big_house).filter(plot => plot != home)
   rng.shuffle(edit next_door)
@@ -138,30 +103,6 @@ pub fn lay_out(edit rng: random.Rng) -> Village {
   }
 }
 
-// Tries random paths until one passes under the big house, with both its yards outside it.
-fn dig_tunnel(edit rng: random.Rng, big_house: [Plot; 4]) -> [Plot; cellar_count] {
-  loop {
-    tunnel = wander(edit rng) else continue
-    [well_yard, _, _, home, fig_yard] = tunnel
-    has_room = [well_yard, fig_yard].all(
-      yard => not big_house.has(yard) and grid.column_of(yard) < grid.columns - 1
-    )
-    if has_room and big_house.has(home) { return tunnel }
-  }
-}
-
-// Returns none if the path leaves the village or crosses itself.
-fn wander(edit rng: random.Rng) -> [Plot; cellar_count]? {
-  var path: [Plot; cellar_count] = [rng.below(plot_count); cellar_count]
-  for i in 1..cellar_count {
-    next = try grid.neighbor(path[i - 1], Direction.all[rng.below(4)])
-    if path[..i].has(next) { return none }
-    path[i] = next
-  }
-
-  path
-}
-
 // Deals the remaining places to the remaining plots.
 fn fill_places(edit rng: random.Rng, fixed: Map<Plot, Place>) -> [Place; plot_count] {
   var spare = Place.all.filter(place => not fixed.any((_, taken) => taken == place))
@@ -178,7 +119,9 @@ fn fill_places(edit rng: random.Rng, fixed: Map<Plot, Place>) -> [Place; plot_co
 // Buries a hillside that falls away to the east, in uneven terraces.
 pub fn Village.bury(self, edit rng: random.Rng) -> Dune {
   // The cracked roof is the vault's, in the middle of the tunnel, and it starts whole.
-  claim result.cracked_roof == @tunnel[2] and result.fallen_sand == 0 and not result.has_caved_in
+  claim result.cracked_roof == @tunnel.plots[2]
+    and result.fallen_sand == 0
+    and not result.has_caved_in
 
   var floor: [u8; plot_count] = [0; plot_count], sand: [Size; plot_count] = [0; plot_count]
   for plot in 0..plot_count {
@@ -186,5 +129,5 @@ pub fn Village.bury(self, edit rng: random.Rng) -> Dune {
     sand[plot] = rng.between(2, 4)
   }
 
-  Dune(floor, sand, cracked_roof: @tunnel[Int(Cellar.vault)])
+  Dune(floor, sand, cracked_roof: @tunnel.plot_of(:vault))
 }

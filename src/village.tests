@@ -1,3 +1,5 @@
+import ./tunnel { Cellar, cellar_count }
+
 fn village_of(seed: Int) -> Village {
   var rng = random.new(seed)
   lay_out(edit rng)
@@ -25,24 +27,24 @@ test "things hide apart, with the shovel at home and the teacups next door" (see
 
 test "the tunnel runs from yard to yard, past the cistern and under your home" (seed: Int) {
   village = village_of(seed)
-  expect Set.of(village.tunnel).size == Cellar.all.size
+  expect Set.of(village.tunnel.plots).size == Cellar.all.size
   for i in 1..cellar_count {
-    expect grid.distance(village.tunnel[i - 1], village.tunnel[i]) == 1
+    expect grid.distance(village.tunnel.plots[i - 1], village.tunnel.plots[i]) == 1
   }
 
   for plot, place in village.places {
-    expect village.has_stairs(plot) == (place is :well_yard | :fig_yard)
+    expect village.tunnel.has_stairs(plot) == (place is :well_yard | :fig_yard)
   }
 
-  expect village.cellar_under(village.hiding_place(:cistern).plot) == :cistern
-  expect village.cellar_under(village.hiding_place(:shovel).plot) == :home
+  expect village.tunnel.cellar_under(village.hiding_place(:cistern).plot) == :cistern
+  expect village.tunnel.cellar_under(village.hiding_place(:shovel).plot) == :home
 }
 
 test "the only cellars next to the vault are the two that the tunnel joins to it" (seed: Int) {
   village = village_of(seed)
-  vault = village.tunnel[Int(Cellar.vault)]
-  for plot in village.tunnel {
-    expect (grid.distance(plot, vault) == 1) == village.tunnel_joins(plot, vault)
+  vault = village.tunnel.plot_of(:vault)
+  for plot in village.tunnel.plots {
+    expect (grid.distance(plot, vault) == 1) == village.tunnel.joins(plot, vault)
   }
 }
 

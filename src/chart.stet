@@ -83,12 +83,10 @@ fn cellar_label(game: Game, cellar: Cellar, plot: Plot) -> Str {
   match cellar {
     :well_stairs | :fig_stairs => if game.dune.is_bare(plot) { "≡ stairs" } else { "░ stairs" }
     :cistern => "cistern"
-    :vault => if game.dune.is_vault_blocked() {
-      "░░░░░░░░░░"
-    } else if game.dune.has_caved_in {
-      "cleared"
-    } else {
-      "cracked"
+    :vault => match game.dune.vault() {
+      :whole => "cracked"
+      :blocked => "░░░░░░░░░░"
+      :cleared => "cleared"
     }
     :home => "our cellar"
   }

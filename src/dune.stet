@@ -33,6 +33,12 @@ pub spec fn Dune.total_sand(self) -> Int { @sand.sum() + @fallen_sand }
 
 pub fn Dune.is_vault_blocked(self) -> Bool { @fallen_sand > 0 }
 
+pub type Vault = whole | blocked | cleared
+
+pub fn Dune.vault(self) -> Vault {
+  if @is_vault_blocked() { :blocked } else if @has_caved_in { :cleared } else { :whole }
+}
+
 pub fn Dune.height(self, plot: Plot) -> Int {
   claim result == @floor[plot] + @sand[plot]
 

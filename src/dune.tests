@@ -93,17 +93,18 @@ test "a dig is refused for the first reason that applies" {
 
 test "fallen sand is hauled up from either side, and the vault never caves in again" {
   var dune = strip([9, 6, 0, 0, 9, 9], [3, 0, 1, 0, 0, 0], cracked_roof: 3)
+  expect dune.vault() == :whole
   expect dune.kick(0, :east).falls_through
   expect dune.preview_dig(cellar(2), :east, 4) fails :only(3)
   expect dune.preview_dig(cellar(2), :west, 1) fails :no_sand
   expect dune.dig(cellar(2), :east, 2) == Dig { from: cellar(3), to: 3, amount: 2 }
-  expect dune.is_vault_blocked()
+  expect dune.is_vault_blocked() and dune.vault() == :blocked
   _ = dune.dig(cellar(4), :west, 1)
   expect dune.sand[..5] == [0, 0, 1, 3, 0] and not dune.is_vault_blocked()
 
   _ = dune.dig(top(3), :west, 2)
   expect dune.kick(2, :east) == Slide { from: 2, to: 3, length: 1, amount: 1 }
-  expect dune.sand[3] == 2 and not dune.is_vault_blocked()
+  expect dune.sand[3] == 2 and not dune.is_vault_blocked() and dune.vault() == :cleared
 }
 
 test "a dig agrees with throwing one shovelful at a time" (floors: [Level; 2], depths: [Level; 2]) {

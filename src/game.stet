@@ -189,6 +189,10 @@ spec fn leads_to(from: Spot, move: Move, to: Spot) -> Bool {
   }
 }
 
+spec fn Game.is_in_blocked_vault(self) -> Bool {
+  @at.is_below and @at.plot == @dune.cracked_roof and @dune.fallen_sand > 0
+}
+
 // Makes one move, and returns any sand that it shifted.
 pub fn Game.play(edit self, move: Move) -> Shift? {
   claim @dune.total_sand() == (old @dune).total_sand()
@@ -217,6 +221,11 @@ pub fn Game.play(edit self, move: Move) -> Shift? {
   }
 
   claim if @at.is_below and @at != old @at { @village.tunnel.plots.has(@at.plot) }
+
+  // Nobody walks into a blocked vault, which has no stairs, or is in it as it falls.
+  claim if not @village.tunnel.has_stairs(@dune.cracked_roof) and @is_in_blocked_vault() {
+    (old self).is_in_blocked_vault()
+  }
 
   // Only a kick or a dig moves sand, and it does what was previewed.
   claim if succeeds {

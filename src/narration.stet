@@ -132,13 +132,21 @@ pub fn tell_finds(edit page: Page, before: Game, after: Game) {
   if not finds.is_empty() { page.skip_line() }
 }
 
+fn describe_cellar(game: Game) -> Text {
+  cellar = game.village.tunnel.cellar_under(game.at.plot) else panic("only cellars are below")
+  if cellar != :vault { return story.inside(cellar) }
+  match game.dune.vault() {
+    :whole => story.inside(:vault)
+    :blocked => panic("`Game.play` lets nobody into a blocked vault")
+    :cleared => story.inside_cleared_vault
+  }
+}
+
 // Says where you are, and what you could do there.
 pub fn tell_surroundings(edit page: Page, game: Game, seen: Walls) {
   plot = game.at.plot
   if game.at.is_below {
-    cellar = game.village.tunnel.cellar_under(plot) else panic("only cellars are below")
-    is_cleared = cellar == :vault and game.dune.has_caved_in
-    page.say(if is_cleared { story.inside_cleared_vault } else { story.inside(cellar) })
+    page.say(describe_cellar(game))
   } else if game.dune.is_bare(plot) {
     page.say("You are in {place_name(game, seen, plot)}, on the bare floor.")
   } else {

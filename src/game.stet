@@ -16,8 +16,9 @@ pub const viper_cost = 3  // On top of the step itself.
 // What you may set out with. The cistern can take you past it.
 pub type Flask = Int where 1 <= it <= 99
 
-pub type Way = along(Direction) | down | up
-pub type Move = walk(Way) | kick(Direction) | dig(Direction, Shovelfuls) | leave
+// Where a single step is headed.
+pub type Bearing = along(Direction) | down | up
+pub type Move = walk(Bearing) | kick(Direction) | dig(Direction, Shovelfuls) | leave
 
 // How a move shifted the sand.
 pub type Shift = slide(Slide) | dig(Dig)
@@ -104,8 +105,8 @@ pub fn Game.answer_to(self, slide: Slide) -> Thing? {
 pub data Step { to: Spot, cost: Size = step_cost }
 
 // Works out a step from any spot, so that a route can be planned without walking it.
-pub fn Game.step(self, from: Spot, way: Way) -> Step {
-  match way {
+pub fn Game.step(self, from: Spot, bearing: Bearing) -> Step {
+  match bearing {
     :along(direction) if from.is_below => {
       plot = grid.neighbor(from.plot, direction) else fail Refusal.wall
       if not @village.tunnel.joins(from.plot, plot) { fail Refusal.wall }
@@ -118,7 +119,7 @@ pub fn Game.step(self, from: Spot, way: Way) -> Step {
       Step { to: Spot { plot }, cost: cost + if plot == @viper { viper_cost } else { 0 } }
     }
     :down | :up => {
-      is_below = way == :down
+      is_below = bearing == :down
       if is_below == from.is_below or not @village.tunnel.has_stairs(from.plot) {
         fail Refusal.no_stairs
       }
@@ -287,8 +288,8 @@ pub fn Game.play(edit self, move: Move) -> Shift? {
 
   var shift: Shift? = none
   match move {
-    :walk(way) => {
-      step = @step(@at, way)
+    :walk(bearing) => {
+      step = @step(@at, bearing)
       @drink(step.cost)
       @at = step.to
     }

@@ -227,8 +227,8 @@ test "on a way of your own or off it, a hint holds, and never has you undo a tur
   set_time_limit(120s)
   seed = each(0..32)
   var session = Session(astray(seed).game, []), rng = random.new(seed)
-  way = solver.solve(session.game) else return
-  for action in way.actions {
+  winning = solver.solve(session.game) else return
+  for action in winning.actions {
     var wayward = copy session
     wayward.blunder(edit rng, 4)
     check_hint(session)

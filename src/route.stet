@@ -1,16 +1,23 @@
 // Longer trips, as the cheapest run of single steps.
 import ./boom { Thing }
-import ./game { Game, Move, Shift, Way }
+import ./game { Bearing, Game, Move, Shift }
 import ./grid { Spot, plot_count }
 
-const ways: [Way; 6] = [:along(:west), :along(:north), :along(:south), :along(:east), :down, :up]
+const bearings: [Bearing; 6] = [
+  :along(:west),
+  :along(:north),
+  :along(:south),
+  :along(:east),
+  :down,
+  :up,
+]
 
 // What a player asks for in one turn.
 pub type Action = move(Move) | go(Spot)
 
 pub type NoRoute {}
 
-data Arrival { cost: Int, from: Spot, way: Way }
+data Arrival { cost: Int, from: Spot, bearing: Bearing }
 
 // The cheapest way to each spot from where the player stands.
 pub type Routes { start: Spot, arrivals: [Arrival?; 2 * plot_count] }
@@ -24,11 +31,11 @@ pub fn Routes.new(game: Game) -> Routes {
   var waiting = Deque<(Spot, Int)>()
   waiting.push_back((game.at, 0))
   while waiting.pop_front() is some((from, cost_so_far)) {
-    for way in ways {
-      step = game.step(from, way) catch _ { continue }
+    for bearing in bearings {
+      step = game.step(from, bearing) catch _ { continue }
       cost = cost_so_far + step.cost
       if routes.cost_to(step.to) is some(best) and best <= cost { continue }
-      routes.arrivals[slot(step.to)] = Arrival { cost, from, way }
+      routes.arrivals[slot(step.to)] = Arrival { cost, from, bearing }
       waiting.push_back((step.to, cost))
     }
   }
@@ -40,11 +47,11 @@ pub fn Routes.cost_to(self, spot: Spot) -> Int? {
   if spot == @start { 0 } else { @arrivals[slot(spot)]?.cost }
 }
 
-fn Routes.ways_to(self, spot: Spot) -> List<Way> {
-  var path = List<Way>(), at = spot
+fn Routes.bearings_to(self, spot: Spot) -> List<Bearing> {
+  var path = List<Bearing>(), at = spot
   while at != @start {
     arrival = @arrivals[slot(at)] else fail NoRoute {}
-    path.push(arrival.way)
+    path.push(arrival.bearing)
     at = arrival.from
   }
 
@@ -66,7 +73,7 @@ pub fn Routes.travel(self, game: Game, spot: Spot) -> Game {
   claim if succeeds { has_only_walked(game, result) }
 
   var after = game
-  for way in @ways_to(spot) { _ = after.play(:walk(way)) }
+  for bearing in @bearings_to(spot) { _ = after.play(:walk(bearing)) }
 
   after
 }

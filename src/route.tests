@@ -39,8 +39,8 @@ test "a trip costs what its route says, and no step would make one cheaper" (see
   for plot in 0..plot_count {
     cost = routes.cost_to(Spot { plot }) else panic("the whole surface can be reached")
     expect routes.travel(game, Spot { plot }).water == game.water - cost
-    for way in ways {
-      step = game.step(Spot { plot }, way) catch _ { continue }
+    for bearing in bearings {
+      step = game.step(Spot { plot }, bearing) catch _ { continue }
       expect routes.cost_to(step.to) is some(onward) and onward <= cost + step.cost
     }
   }
@@ -52,8 +52,9 @@ fn least_costs(game: Game) -> Map<Spot, Int> {
   loop {
     known = copy costs
     for from, cost in known {
-      for way in Direction.all.map(direction => Way.along(direction)) + [Way.down, Way.up] {
-        step = game.step(from, way) catch _ { continue }
+      for bearing in Direction.all.map(direction => Bearing.along(direction))
+          + [Bearing.down, Bearing.up] {
+        step = game.step(from, bearing) catch _ { continue }
         if costs.get(step.to) is some(best) and best <= cost + step.cost { continue }
         costs[step.to] = cost + step.cost
       }

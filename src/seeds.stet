@@ -2,7 +2,7 @@
 import random
 import ./game { Flask, Game }
 import ./route { Action }
-import ./solver { Line }
+import ./solver { Branch }
 import ./village
 
 // The solver knows where everything is. A player has to listen first, and needs water to spare.
@@ -42,15 +42,15 @@ pub fn Puzzle.new(seed: Int) -> Puzzle uses nothing {
   loop {
     layout = village.lay_out(edit rng)
     start = Game(layout, layout.bury(edit rng))
-    line = solver.solve(start, :without_digs) else continue
-    if is_worth_playing(line) { return replayed(start, line.actions) }
+    branch = solver.solve(start, :without_digs) else continue
+    if is_worth_playing(branch) { return replayed(start, branch.actions) }
   }
 }
 
-fn is_worth_playing(line: Line) -> Bool {
-  line.game.progress(:cistern) == :found
-    and line.game.water >= min_spare_water
-    and line.actions.count(action => action is :move(:kick(_))) >= min_kicks
+fn is_worth_playing(branch: Branch) -> Bool {
+  branch.game.progress(:cistern) == :found
+    and branch.game.water >= min_spare_water
+    and branch.actions.count(action => action is :move(:kick(_))) >= min_kicks
 }
 
 // The flask has one rule. A village's limit is the smallest flask that a search finds a way on. It
@@ -114,8 +114,8 @@ pub fn Puzzle.search_one_flask(self, flask: Flask) -> Puzzle? uses nothing {
   if wins(start, @solution) { return Puzzle { start, solution: @solution } }
 
   // The solution was found with water to spare, and there's often a thriftier one.
-  line = try solver.solve_thoroughly(start)
-  replayed(start, line.actions)
+  branch = try solver.solve_thoroughly(start)
+  replayed(start, branch.actions)
 }
 
 fn Puzzle.new_game(self, flask: Flask) -> Game { Game(@start.village, @start.dune, flask) }

@@ -15,7 +15,8 @@ pub fn positions_of(session: Session) -> List<Game> {
 test "in any village, each command that the welcome suggests works" (seed: Int) {
   start = Session(ramble(seed)[0], [])
   pieces = start.welcome(seed).text().replace("\n", " ").split('`').map(piece => "{piece}")
-  can_kick = Direction.all.any(way => start.game.dune.can_slide(start.game.at.plot, way))
+  can_kick =
+    Direction.all.any(direction => start.game.dune.can_slide(start.game.at.plot, direction))
   expect pieces.has("help") and pieces.any(piece => piece.starts_with("kick")) == can_kick
   for i in 1..pieces.size by 2 {
     var session = copy start

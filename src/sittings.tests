@@ -10,8 +10,8 @@ pub const stuck_23 = "k e,go under d4,b3,k e,d1,k e,k e,b3,c2,k e,go under b4,e2
 
 // Returns a sitting on the fixtures' staircase, after these lines, which have commas between.
 pub fn on_staircase(lines: Str = "") -> Session {
-  line = solver.solve(staircase()) else panic("the staircase can be won")
-  after_typing(Session(staircase(), line.actions), lines)
+  winning = solver.solve(staircase()) else panic("the staircase can be won")
+  after_typing(Session(staircase(), winning.actions), lines)
 }
 
 // The same, in a real village.

@@ -23,32 +23,33 @@ const shovel_weight = 3
 
 pub type Digging = without_digs | with_digs
 
-pub data Line { game: Game, actions: List<Action> }
+// Some turns that the search has tried, and the game that they lead to.
+pub data Branch { game: Game, actions: List<Action> }
 
-pub fn solve(game: Game, digging: Digging = :without_digs) -> Line? {
+pub fn solve(game: Game, digging: Digging = :without_digs) -> Branch? {
   search(game, digging, beam_width, _ => true)
 }
 
 // Looks much harder, for a way that recovers everything, including the cistern, without digging.
-pub fn solve_thoroughly(game: Game) -> Line? {
+pub fn solve_thoroughly(game: Game) -> Branch? {
   for width in thorough_widths {
-    if search(game, :without_digs, width, thirst.may_last) is some(line) { return line }
+    if search(game, :without_digs, width, thirst.may_last) is some(branch) { return branch }
   }
 
   none
 }
 
-fn search(game: Game, digging: Digging, width: Int, is_hopeful: fn(Game) -> Bool) -> Line? {
-  var beam: List<Line> = [Line { game, actions: [] }]
+fn search(game: Game, digging: Digging, width: Int, is_hopeful: fn(Game) -> Bool) -> Branch? {
+  var beam: List<Branch> = [Branch { game, actions: [] }]
 
   // This ends, because each turn either spends water or finds something.
   while not beam.is_empty() {
-    wins = beam.filter_map(line => walk_out(line)).filter(line => is_hopeful(line.game))
-    if wins.max_by(line => line.game.water) is some(best) { return best }
-    hopeful = beam.map(line => {
-      var lines = next_lines(line, digging)
-      lines.retain(next => is_hopeful(next.game))
-      lines
+    wins = beam.filter_map(branch => walk_out(branch)).filter(branch => is_hopeful(branch.game))
+    if wins.max_by(branch => branch.game.water) is some(best) { return best }
+    hopeful = beam.map(branch => {
+      var branches = next_branches(branch, digging)
+      branches.retain(next => is_hopeful(next.game))
+      branches
     })
 
     beam = most_promising(hopeful, digging, width)
@@ -57,75 +58,75 @@ fn search(game: Game, digging: Digging, width: Int, is_hopeful: fn(Game) -> Bool
   none
 }
 
-// Returns the line with one more turn. Joining with `+` would allocate twice, in the hottest loop.
-fn Line.then(self, action: Action, take game: Game) -> Line {
+// Adds one more turn. Joining with `+` would allocate twice, in the hottest loop.
+fn Branch.then(self, action: Action, take game: Game) -> Branch {
   var actions = List<Action>()
   actions.reserve(@actions.size + 1)
   actions.extend(@actions)
   actions.push(action)
-  Line { game, actions }
+  Branch { game, actions }
 }
 
-fn Line.trip(self, routes: Routes, spot: Spot) -> Line? {
+fn Branch.trip(self, routes: Routes, spot: Spot) -> Branch? {
   if spot == @game.at { return self }
   game = routes.travel(@game, spot) catch _ { return none }
   @then(:go(spot), game)
 }
 
-fn walk_out(line: Line) -> Line? {
-  if not line.game.has_every_keepsake() { return none }
-  var out = try line.trip(Routes(line.game), Spot { plot: line.game.village.gate })
+fn walk_out(branch: Branch) -> Branch? {
+  if not branch.game.has_every_keepsake() { return none }
+  var out = try branch.trip(Routes(branch.game), Spot { plot: branch.game.village.gate })
   _ = out.game.play(:leave) catch _ { panic("leaving is free at the gate") }
   out.actions.push(:move(:leave))
   out
 }
 
 // Every kick on the dune, every trip that would pick something up, and any digs worth trying.
-fn next_lines(line: Line, digging: Digging) -> List<Line> {
-  routes = Routes(line.game)
-  var lines = List<Line>()
+fn next_branches(branch: Branch, digging: Digging) -> List<Branch> {
+  routes = Routes(branch.game)
+  var branches = List<Branch>()
   for plot in 0..plot_count {
-    slopes = Direction.all.filter(direction => line.game.dune.can_slide(plot, direction))
+    slopes = Direction.all.filter(direction => branch.game.dune.can_slide(plot, direction))
     if slopes.is_empty() { continue }
-    there = line.trip(routes, Spot { plot }) else continue
+    there = branch.trip(routes, Spot { plot }) else continue
     for direction in slopes {
       var game = there.game
       _ = game.play(:kick(direction)) catch _ { continue }
-      lines.push(there.then(:move(:kick(direction)), game))
+      branches.push(there.then(:move(:kick(direction)), game))
     }
   }
 
   for thing in Thing.all {
-    if line.game.progress(thing) != :heard { continue }
-    there = line.trip(routes, line.game.village.hiding_place(thing)) else continue
-    if there.game.progress(thing) == :found { lines.push(there) }
+    if branch.game.progress(thing) != :heard { continue }
+    there = branch.trip(routes, branch.game.village.hiding_place(thing)) else continue
+    if there.game.progress(thing) == :found { branches.push(there) }
   }
 
-  if digging == :with_digs and line.game.has_shovel() {
+  if digging == :with_digs and branch.game.has_shovel() {
     for plot in 0..plot_count {
       for spot in [Spot { plot }, Spot { plot, is_below: true }] {
-        there = line.trip(routes, spot) else continue
-        lines.append(digs_from(there))
+        there = branch.trip(routes, spot) else continue
+        branches.append(digs_from(there))
       }
     }
   }
 
-  lines
+  branches
 }
 
-fn digs_from(line: Line) -> List<Line> {
-  var lines = List<Line>()
+fn digs_from(branch: Branch) -> List<Branch> {
+  var branches = List<Branch>()
   for direction in Direction.all {
     // Once a count is refused, so is every larger one.
-    for count in 1..=line.game.water {
-      var game = line.game
+    for count in 1..=branch.game.water {
+      var game = branch.game
       _ = game.play(:dig(direction, count)) catch _ { break }
-      if not is_worth_digging(line.game, game) { continue }
-      lines.push(line.then(:move(:dig(direction, count)), game))
+      if not is_worth_digging(branch.game, game) { continue }
+      branches.push(branch.then(:move(:dig(direction, count)), game))
     }
   }
 
-  lines
+  branches
 }
 
 // There's nearly always somewhere to dig, and aimless digs would crowd better games out of the
@@ -162,18 +163,18 @@ fn can_sound(game: Game, thing: Thing) -> Bool {
 }
 
 // Of games that differ only in their water or their viper, this keeps the best.
-fn most_promising(groups: [List<Line>], digging: Digging, width: Int) -> List<Line> {
-  // Lines are large and few are kept, so they're ranked where they lie.
-  var ranked = List<read Line>()
-  for lines in groups {
-    for line in lines { ranked.push(line) }
+fn most_promising(groups: [List<Branch>], digging: Digging, width: Int) -> List<Branch> {
+  // Branches are large and few are kept, so they're ranked where they lie.
+  var ranked = List<read Branch>()
+  for branches in groups {
+    for branch in branches { ranked.push(branch) }
   }
 
-  ranked.sort_by_int(line => -promise(line.game, digging))
-  var kept = List<Line>(), seen = Set<(Spot, [Progress; thing_count], Dune)>()
-  for line in ranked {
+  ranked.sort_by_int(branch => -promise(branch.game, digging))
+  var kept = List<Branch>(), seen = Set<(Spot, [Progress; thing_count], Dune)>()
+  for branch in ranked {
     if kept.size == width { break }
-    if seen.add((line.game.at, line.game.things, line.game.dune)) { kept.push(line) }
+    if seen.add((branch.game.at, branch.game.things, branch.game.dune)) { kept.push(branch) }
   }
 
   kept

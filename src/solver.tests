@@ -3,9 +3,9 @@ import ./fixtures { after, plot, staircase, turns }
 import ./seeds { Puzzle }
 
 test "the solver's way wins when it's played" {
-  line = solve(staircase()) else panic("the staircase can be won")
-  game = after(staircase(), line.actions)
-  expect game.is_won() and game == line.game
+  branch = solve(staircase()) else panic("the staircase can be won")
+  game = after(staircase(), branch.actions)
+  expect game.is_won() and game == branch.game
 }
 
 test "there's no way to win on a dune that's flat" {
@@ -15,9 +15,9 @@ test "there's no way to win on a dune that's flat" {
 
 fn check_needs_digs(start: Game) {
   expect solve(start, :without_digs) is none
-  line = solve(start, :with_digs) else panic("it can be won by digging")
-  game = after(start, line.actions)
-  expect game.is_won() and game == line.game
+  branch = solve(start, :with_digs) else panic("it can be won by digging")
+  game = after(start, branch.actions)
+  expect game.is_won() and game == branch.game
 }
 
 test "the shovel is fetched for a keepsake in a hollow, where no sand slides off" {
@@ -41,5 +41,5 @@ test "a slope is dug for a note that nothing else would sound" {
 
 test "the only haul worth trying is one that opens the tunnel" {
   game = after(Puzzle(14).start, turns("k e,c3,k e,go under c2"))
-  expect digs_from(Line { game, actions: [] }).map(line => line.actions) == [turns("dig w 3")]
+  expect digs_from(Branch { game, actions: [] }).map(branch => branch.actions) == [turns("dig w 3")]
 }

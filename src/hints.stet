@@ -26,28 +26,9 @@ pub fn Hints.advise(edit self, games: [Game]) -> Advice {
   :play(@given.get(games[at]) else panic("this position has its hint"))
 }
 
-// Asking again gives the same answer, whatever was asked before. Claims can't call `advise` itself.
-pub fn is_steady(hints: Hints, games: [Game]) -> Bool {
-  claim result
-
-  var asked = copy hints
-  first = asked.advise(games)
-  asked.advise(games) == first
-}
-
-// Whether this position has its hint, and no way can be seen from any later one.
-spec fn Hints.is_last_with_way(self, games: [Game], at: Int) -> Bool {
-  0 <= at < games.size and @given.has(games[at]) and every later in at + 1..games.size {
-    not @knows_way(games[later]) and @search_misses(games[later])
-  }
-}
-
-spec fn Hints.search_misses(self, game: Game) -> Bool {
-  solver.solve(game, @without_digs.digging) is none
-    and solver.solve(game, @with_digs.digging) is none
-}
-
+// Returns the latest position that a way to win can be seen from, and gives it its hint.
 fn Hints.last_with_way(edit self, games: [Game]) -> Int {
+  // These claims, and the invariants here and in `search_back`, are steps toward `is_steady`.
   claim @is_last_with_way(games, result)
   claim every at in 0..games.size {
     if (old self).is_last_with_way(games, at) { result == at and identical(self, old self) }
@@ -57,7 +38,7 @@ fn Hints.last_with_way(edit self, games: [Game]) -> Int {
 
   // A way that was only just found may lead through or past a later position, where the search
   // had missed it.
-  while games.find_last_where(game => @knows_way(game)) is some(later) and later > at {
+  while games.find_last_where(game => @has_way_at_hand(game)) is some(later) and later > at {
     invariant 0 <= at < games.size and @given.has(games[at])
     invariant every i in at + 1..games.size { @search_misses(games[i]) }
     invariant every i in 0..games.size {
@@ -65,7 +46,7 @@ fn Hints.last_with_way(edit self, games: [Game]) -> Int {
     }
 
     at = later
-    _ = @next_turn(games[at]) else panic("a way is known from there")
+    _ = @settle_hint(games[at]) else panic("a way is known from there")
   }
 
   at
@@ -76,23 +57,23 @@ fn Hints.search_back(edit self, games: [Game]) -> Int {
   for at, game in reverse games {
     invariant identical(self, old self)
     invariant every later in at..games.size {
-      not @knows_way(games[later]) and @search_misses(games[later])
+      not @has_way_at_hand(games[later]) and @search_misses(games[later])
     }
 
-    if @next_turn(game) is not none { return at }
+    if @settle_hint(game) is not none { return at }
   }
 
   panic("the solution wins from the start")
 }
 
 // Whether a way to win can be seen without searching.
-fn Hints.knows_way(self, game: Game) -> Bool {
-  @given.has(game) or @without_digs.knows_way(game) or @with_digs.knows_way(game)
+fn Hints.has_way_at_hand(self, game: Game) -> Bool {
+  @given.has(game) or @without_digs.can_join_from(game) or @with_digs.can_join_from(game)
 }
 
-// Returns none if no way to win can be seen. Even partway along a way with digs, it looks for one
-// without them first.
-fn Hints.next_turn(edit self, game: Game) -> Action? {
+// Gives a position the hint that it will keep, or returns none if no way to win can be seen. Even
+// partway along a way with digs, it looks for one without them first.
+fn Hints.settle_hint(edit self, game: Game) -> Action? {
   if not @given.has(game) {
     @given[game] = try (@without_digs.next_turn(game) else @with_digs.next_turn(game))
   }
@@ -100,15 +81,18 @@ fn Hints.next_turn(edit self, game: Game) -> Action? {
   @given.get(game)
 }
 
-// Each of these turns wins, or leads to another of these positions.
+// The ways to win that have been seen, as the next turn from each position along them. Each of
+// these turns wins, or leads to another of these positions.
 type Ways { digging: Digging, next_turns: Map<Game, Action> = Map() }
 
+// Looks for a way from this position if it isn't on one, and remembers what it finds.
 fn Ways.next_turn(edit self, game: Game) -> Action? {
   if not @next_turns.has(game) { @remember(game, try @find_way(game)) }
   @next_turns.get(game) else panic("a way has a first turn")
 }
 
-fn Ways.knows_way(self, game: Game) -> Bool {
+// Whether this position is on one of the ways, or a single trip from one.
+fn Ways.can_join_from(self, game: Game) -> Bool {
   @next_turns.has(game) or @trip_to_way(game) is not none
 }
 
@@ -137,4 +121,27 @@ fn Ways.remember(edit self, start: Game, way: [Action]) {
     @next_turns[game] = action
     _ = route.perform(edit game, action) catch _ { panic("a way to win can be played") }
   }
+}
+
+// The rest is for the proof that a hint is steady. No game runs it.
+
+// Asking again gives the same answer, whatever was asked before. Claims can't call `advise` itself.
+pub fn is_steady(hints: Hints, games: [Game]) -> Bool {
+  claim result
+
+  var asked = copy hints
+  first = asked.advise(games)
+  asked.advise(games) == first
+}
+
+// Whether this position has its hint, and no way can be seen from any later one.
+spec fn Hints.is_last_with_way(self, games: [Game], at: Int) -> Bool {
+  0 <= at < games.size and @given.has(games[at]) and every later in at + 1..games.size {
+    not @has_way_at_hand(games[later]) and @search_misses(games[later])
+  }
+}
+
+spec fn Hints.search_misses(self, game: Game) -> Bool {
+  solver.solve(game, @without_digs.digging) is none
+    and solver.solve(game, @with_digs.digging) is none
 }

@@ -137,7 +137,7 @@ test "a position keeps its hint, whichever kind of way is seen later" {
   var hints = Hints(staircase(), [])
   hints.given[on_the_collar()] = :move(:dig(:east, 1))
   hints.without_digs.remember(on_the_collar(), turns("k e"))
-  expect hints.next_turn(on_the_collar()) == :move(:dig(:east, 1))
+  expect hints.settle_hint(on_the_collar()) == :move(:dig(:east, 1))
 }
 
 // A hint only digs if it has to.
@@ -145,7 +145,7 @@ test "a position keeps its hint, whichever kind of way is seen later" {
 test "partway along a way with digs, a way without them is still preferred" {
   var hints = Hints(staircase(), [])
   hints.with_digs.remember(on_the_collar(), turns("dig e"))
-  expect hints.next_turn(on_the_collar()) is some(:go(_) | :move(:kick(_)))
+  expect hints.settle_hint(on_the_collar()) is some(:go(_) | :move(:kick(_)))
 }
 
 test "where only digging wins, hints dig, and don't send you back" {

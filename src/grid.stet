@@ -9,6 +9,10 @@ pub type Plot = Int where 0 <= it < plot_count
 // Somewhere to stand: on a plot, or in the cellar below it.
 pub data Spot { plot: Plot, is_below: Bool = false }
 
+// Each plot, followed by what's below it. Searches break ties in this order.
+pub const spots: List<Spot> =
+  List.filled_by(2 * plot_count, i => Spot { plot: i / 2, is_below: i % 2 == 1 })
+
 pub table Direction | east_by: Int | south_by: Int | arrow: Str {
   west              | -1           | 0             | "←"
   north             | 0            | -1            | "↑"
@@ -56,6 +60,8 @@ pub fn plot_named(name: Str) -> Plot? {
 expect name_of(0) == "A1" and name_of(23) == "F4"
 expect neighbor(5, :east) is none and neighbor(6, :west) is none and neighbor(5, :south) == 11
 expect plot_named(each("", "a", "g1", "a0", "a5", "a11", "é")) is none
+
+test "every spot is listed once" (spot: Spot) { expect spots.count(other => other == spot) == 1 }
 
 test "a plot is found by its name, in either case" (plot: Plot) {
   expect plot_named(name_of(plot)) == plot

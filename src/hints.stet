@@ -1,7 +1,7 @@
 // What to do next. The solver can lose sight of a way that it found a turn ago, so every position
 // along a way is remembered, and keeps its hint however the player comes to it.
 import ./game { Game }
-import ./grid { Spot, plot_count }
+import ./grid { Spot }
 import ./route { Action, Routes }
 import ./solver { Digging }
 
@@ -104,11 +104,9 @@ fn Ways.find_way(self, game: Game) -> List<Action>? {
 
 fn Ways.trip_to_way(self, game: Game) -> Spot? {
   routes = Routes(game)
-  for plot in 0..plot_count {
-    for spot in [Spot { plot }, Spot { plot, is_below: true }] {
-      there = routes.travel(game, spot) catch _ { continue }
-      if @next_turns.has(there) { return spot }
-    }
+  for spot in grid.spots {
+    there = routes.travel(game, spot) catch _ { continue }
+    if @next_turns.has(there) { return spot }
   }
 
   none

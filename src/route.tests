@@ -84,10 +84,6 @@ test "at any point in a game, a trip arrives at the least cost or has a reason n
   games = ramble(seed)
   for i in 0..games.size by 8 {
     costs = least_costs(games[i])
-    for plot in 0..plot_count {
-      for spot in [Spot { plot }, Spot { plot, is_below: true }] {
-        check_trip(games[i], spot, costs.get(spot))
-      }
-    }
+    for spot in grid.spots { check_trip(games[i], spot, costs.get(spot)) }
   }
 }

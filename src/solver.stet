@@ -103,11 +103,9 @@ fn next_branches(branch: Branch, digging: Digging) -> List<Branch> {
   }
 
   if digging == :with_digs and branch.game.has_shovel() {
-    for plot in 0..plot_count {
-      for spot in [Spot { plot }, Spot { plot, is_below: true }] {
-        there = branch.trip(routes, spot) else continue
-        branches.append(digs_from(there))
-      }
+    for spot in grid.spots {
+      there = branch.trip(routes, spot) else continue
+      branches.append(digs_from(there))
     }
   }
 

@@ -9,17 +9,14 @@ import ./thirst
 
 const beam_width = 40
 
-// These decide a village's limit. In villages 0 to 199, the widest found a way on every flask that
-// a complete search could win on, where a width of 3,000 missed two.
+// These decide a village's limit. Even the widest misses the thriftiest way in about one village in
+// 40, whose limit is then higher than it need be. A width of 3,000 misses more.
 const thorough_widths = [100, 1_000, 10_000]
 
 // What progress is worth, in sips of water.
 const heard_worth = 7
 const found_worth = 18
 const sand_worth = 2
-
-// In a search that may dig, the shovel counts this many times over, so that it's fetched early.
-const shovel_weight = 3
 
 pub type Digging = without_digs | with_digs
 
@@ -178,13 +175,24 @@ fn most_promising(groups: [List<Branch>], digging: Digging, width: Int) -> List<
   kept
 }
 
+// How a thing counts toward a game's promise. `weight` multiplies its worth. If the search
+// `minds_vault`, it sees that a blocked vault leaves only one yard's stairs to the thing's cellar.
+table Priority | weight: Int | minds_vault: Bool {
+  usual        | 1           | false
+  urgent       | 3           | true
+}
+
+// A search that may dig has to fetch the shovel early.
+table priority_of(thing: Thing, digging: Digging) -> Priority {
+  :shovel | :with_digs => :urgent
+  _       | _          => :usual
+}
+
 fn promise(game: Game, digging: Digging) -> Int {
   game.water + Thing.all.sum(thing => {
-    if thing == :shovel and digging == :with_digs {
-      shovel_weight * worth(game.progress(thing), sand_before_shovel(game))
-    } else {
-      worth(game.progress(thing), sand_in_the_way(game, thing))
-    }
+    priority = priority_of(thing, digging)
+    sand = sand_in_the_way(game, game.village.hiding_place(thing), priority)
+    priority.weight * worth(game.progress(thing), sand)
   })
 }
 
@@ -196,20 +204,14 @@ fn worth(progress: Progress, sand: Int) -> Int {
   }
 }
 
-// While the vault is blocked, only the fig yard's stairs lead to the shovel.
-fn sand_before_shovel(game: Game) -> Int {
-  fig_yard = game.village.tunnel.plot_of(:fig_stairs)
-  if game.dune.is_vault_blocked() {
-    game.dune.sand[fig_yard]
-  } else {
-    sand_in_the_way(game, :shovel)
-  }
-}
-
-fn sand_in_the_way(game: Game, thing: Thing) -> Int {
-  spot = game.village.hiding_place(thing)
-  well_yard = game.village.tunnel.plot_of(:well_stairs)
-  fig_yard = game.village.tunnel.plot_of(:fig_stairs)
+// Returns the sand on a plot, or on the stairs that are the least work for reaching a cellar.
+fn sand_in_the_way(game: Game, spot: Spot, priority: Priority) -> Int {
   sand = game.dune.sand
-  if spot.is_below { min(sand[well_yard], sand[fig_yard]) } else { sand[spot.plot] }
+  tunnel = game.village.tunnel
+  if not spot.is_below { return sand[spot.plot] }
+  if priority.minds_vault and game.dune.is_vault_blocked() {
+    return sand[tunnel.yard_on_side_of(spot.plot)]
+  }
+
+  min(sand[tunnel.plot_of(:well_stairs)], sand[tunnel.plot_of(:fig_stairs)])
 }

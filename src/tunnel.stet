@@ -21,6 +21,15 @@ pub fn Tunnel.plot_of(self, cellar: Cellar) -> Plot { @plots[Int(cellar)] }
 
 pub fn Tunnel.cellar_under(self, plot: Plot) -> Cellar? { Cellar.all[try @plots.find(plot)] }
 
+// Returns the yard whose stairs lead to the cellar under this plot without passing the vault.
+pub fn Tunnel.yard_on_side_of(self, plot: Plot) -> Plot {
+  match @cellar_under(plot) {
+    some(:well_stairs | :cistern) => @plot_of(:well_stairs)
+    some(:home | :fig_stairs) => @plot_of(:fig_stairs)
+    some(:vault) | none => panic("the plot is over a cellar to one side of the vault")
+  }
+}
+
 spec fn Tunnel.crosses_itself(self) -> Bool {
   any i in 0..cellar_count {
     any j in 0..i { @plots[i] == @plots[j] }

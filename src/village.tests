@@ -48,6 +48,12 @@ test "the only cellars next to the vault are the two that the tunnel joins to it
   }
 }
 
+test "the cistern is on the well's side of the vault, and the shovel on the fig's" (seed: Int) {
+  village = village_of(seed)
+  (thing, yard) = each((Thing.cistern, Place.well_yard), (Thing.shovel, Place.fig_yard))
+  expect village.places[village.tunnel.yard_on_side_of(village.hiding_place(thing).plot)] == yard
+}
+
 test "every plot starts buried" (seed: Int) {
   var rng = random.new(seed)
   expect village_of(seed).bury(edit rng).sand.all(depth => depth > 0)

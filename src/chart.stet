@@ -4,7 +4,7 @@ import ./art
 import ./boom { Thing }
 import ./canvas { Canvas, panel_width }
 import ./dune { Slide }
-import ./game { Game }
+import ./game { Game, Shift }
 import ./grid { Direction, Plot, Spot, plot_count }
 import ./page { Page }
 import ./story
@@ -24,6 +24,10 @@ const tunnel_legend = "Your lamp shows the old water tunnel. You never drew this
 
 // What the map is being shown for.
 pub type Occasion = looking | previewing(Direction, Slide) | booming(Slide)
+
+pub fn occasion_after(shift: Shift?) -> Occasion {
+  if shift is some(:slide(slide)) { :booming(slide) } else { :looking }
+}
 
 pub fn draw(edit page: Page, game: Game, seen: Walls, occasion: Occasion = :looking) {
   // A slide is always previewed on the surface, even from a cellar.

@@ -23,6 +23,7 @@ pub type Move = walk(Bearing) | kick(Direction) | dig(Direction, Shovelfuls) | l
 // How a move shifted the sand.
 pub type Shift = slide(Slide) | dig(Dig)
 
+// Why a turn is refused. The last two are only for trips.
 pub type Refusal =
   | no_slide(dune.NoSlide)
   | no_shovel
@@ -36,6 +37,8 @@ pub type Refusal =
   | not_at_gate
   | already_left
   | too_thirsty
+  | no_route
+  | already_there
 
 // A thing is wedged until its note has sounded, and only then can it be found.
 pub type Progress = wedged | heard | found

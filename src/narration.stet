@@ -1,10 +1,9 @@
 // Puts the game's events into words.
 import ./boom { Thing }
 import ./dune { Dig, Slide }
-import ./game { Game, Refusal, water_for }
+import ./game { Game, Refusal, Shift, water_for }
 import ./grid { Direction, Plot, Spot }
 import ./page { Page }
-import ./route { Routes }
 import ./story
 import ./walls { Walls }
 
@@ -19,6 +18,7 @@ fn whereabouts(spot: Spot) -> Text {
   "{if spot.is_below { "in the cellar under" } else { "at" }} {grid.name_of(spot.plot)}"
 }
 
+const no_route = "You can't get there from here. Cellars are reached by a bare yard's stairs."
 const open_desert = "There's only open desert that way."
 
 pub table refusal(reason: Refusal) -> Text {
@@ -39,6 +39,8 @@ pub table refusal(reason: Refusal) -> Text {
   :not_at_gate             => "You can only leave by the gate."
   :already_left            => "You have already left."
   :too_thirsty             => "You haven't enough water for that. You can `undo` or `restart`."
+  :no_route                => no_route
+  :already_there           => "You're already there."
 }
 
 // Says what a kick would do.
@@ -76,7 +78,17 @@ pub fn list_slopes(edit page: Page, game: Game, plot: Plot) {
   }
 }
 
-pub fn tell_slide(edit page: Page, after: Game, seen: Walls, slide: Slide) {
+pub fn tell_shift(edit page: Page, before: Game, after: Game, seen: Walls, shift: Shift) {
+  match shift {
+    :slide(slide) => {
+      tell_slide(edit page, after, seen, slide)
+      if before.answer_to(slide) is some(thing) { tell_tremor(edit page, after, thing) }
+    }
+    :dig(dig) => tell_dig(edit page, after, seen, dig)
+  }
+}
+
+fn tell_slide(edit page: Page, after: Game, seen: Walls, slide: Slide) {
   note = boom.note_of(slide.length)
   page.say(
     "You kick, and {slide.amount} sand slides {slide.length.with_noun("plot", "plots")}, onto {place_name(after, seen, slide.to)}."
@@ -89,7 +101,7 @@ pub fn tell_slide(edit page: Page, after: Game, seen: Walls, slide: Slide) {
   tell_uncovering(edit page, after, slide.from)
 }
 
-pub fn tell_dig(edit page: Page, after: Game, seen: Walls, dig: Dig) {
+fn tell_dig(edit page: Page, after: Game, seen: Walls, dig: Dig) {
   if dig.from.is_below {
     opening = if after.dune.is_vault_blocked() { "" } else { " The tunnel is open." }
     page.say("You haul {dig.amount} sand up through the roof.{opening}")
@@ -105,19 +117,11 @@ fn tell_uncovering(edit page: Page, after: Game, plot: Plot) {
   if after.dune.is_bare(plot) { page.say(story.uncovering(after.village.places[plot])) }
 }
 
-pub fn tell_tremor(edit page: Page, game: Game, thing: Thing) {
+fn tell_tremor(edit page: Page, game: Game, thing: Thing) {
   page.say("{story.trembling(thing)} {whereabouts(game.village.hiding_place(thing))}.", :tremor)
 }
 
-pub fn tell_finds(edit page: Page, before: Game, after: Game) {
-  var finds =
-    Thing.all.filter(thing => before.progress(thing) != :found and after.progress(thing) == :found)
-
-  // A trip takes the cheapest way, so what's cheaper to reach is met sooner.
-  routes = Routes(before)
-  finds.sort_by_int(
-    thing => routes.cost_to(before.village.hiding_place(thing)) else panic("you got there")
-  )
+pub fn tell_finds(edit page: Page, finds: [Thing]) {
   for thing in finds {
     page.skip_line()
     page.say("You have found {story.title_of(thing)}, and {story.mistake(thing)}.", :green)

@@ -1,6 +1,6 @@
 // Longer trips, as the cheapest run of single steps.
 import ./boom { Thing }
-import ./game { Bearing, Game, Move, Shift }
+import ./game { Bearing, Game, Move, Refusal, Shift }
 import ./grid { Spot, plot_count }
 
 const bearings: [Bearing; 6] = [
@@ -14,8 +14,6 @@ const bearings: [Bearing; 6] = [
 
 // What a player asks for in one turn.
 pub type Action = move(Move) | go(Spot)
-
-pub type NoRoute {}
 
 data Arrival { cost: Int, from: Spot, bearing: Bearing }
 
@@ -50,7 +48,7 @@ pub fn Routes.cost_to(self, spot: Spot) -> Int? {
 fn Routes.bearings_to(self, spot: Spot) -> List<Bearing> {
   var path = List<Bearing>(), at = spot
   while at != @start {
-    arrival = @arrivals[slot(at)] else fail NoRoute {}
+    arrival = @arrivals[slot(at)] else fail Refusal.no_route
     path.push(arrival.bearing)
     at = arrival.from
   }
@@ -103,4 +101,17 @@ pub fn perform(edit game: Game, action: Action) -> Shift? {
       none
     }
   }
+}
+
+// Returns what one turn found, in the order that it came to them.
+pub fn finds_between(before: Game, after: Game) -> List<Thing> {
+  var finds =
+    Thing.all.filter(thing => before.progress(thing) != :found and after.progress(thing) == :found)
+
+  // A trip takes the cheapest way, so what's cheaper to reach is met sooner.
+  routes = Routes(before)
+  finds.sort_by_int(
+    thing => routes.cost_to(before.village.hiding_place(thing)) else panic("you got there")
+  )
+  finds
 }

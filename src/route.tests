@@ -1,5 +1,4 @@
 import ./fixtures { on, ramble, random_start, staircase, under }
-import ./game { Refusal }
 import ./grid { Direction }
 
 test "a trip goes around the viper" {
@@ -10,12 +9,12 @@ test "a trip goes around the viper" {
 
 test "a cellar can only be reached once some stairs are bare" {
   var game = staircase()
-  expect perform(edit game, :go(under("B2"))) fails NoRoute {}
+  expect perform(edit game, :go(under("B2"))) fails :no_route
   _ = perform(edit game, :go(on("A2")))
   _ = perform(edit game, :move(:kick(:east)))
   _ = perform(edit game, :go(under("B2")))
   expect game.at == under("B2")
-  expect perform(edit game, :go(under("F4"))) fails NoRoute {}
+  expect perform(edit game, :go(under("F4"))) fails :no_route
 }
 
 test "a trip that the water won't cover isn't begun" {
@@ -29,7 +28,7 @@ test "a trip that the water won't cover isn't begun" {
   _ = perform(edit game, :go(on("F2")))
 
   before = game
-  expect perform(edit game, :go(on("A2"))) fails Refusal.too_thirsty
+  expect perform(edit game, :go(on("A2"))) fails :too_thirsty
   expect game == before
 }
 
@@ -67,12 +66,12 @@ fn least_costs(game: Game) -> Map<Spot, Int> {
 fn check_trip(before: Game, spot: Spot, least_cost: Int?) {
   var game = copy before
   cost = least_cost else {
-    expect perform(edit game, :go(spot)) fails NoRoute {}
+    expect perform(edit game, :go(spot)) fails :no_route
     return
   }
 
   _ = perform(edit game, :go(spot)) catch e {
-    expect e is Refusal(:too_thirsty) and cost > before.water
+    expect e == :too_thirsty and cost > before.water
     return
   }
 

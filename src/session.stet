@@ -2,12 +2,12 @@
 import ./chart
 import ./command { Command }
 import ./dune { Shovelfuls }
-import ./game { Game, Refusal }
+import ./game { Game, Refusal, Shift }
 import ./grid { Direction, Plot }
 import ./hints { Hints }
 import ./narration
 import ./page { Page }
-import ./route { Action, NoRoute }
+import ./route { Action }
 import ./story
 import ./walls { Walls }
 
@@ -162,42 +162,31 @@ fn Session.preview_dig(self, edit page: Page, direction: Direction, count: Shove
 }
 
 fn Session.act(edit self, edit page: Page, action: Action) {
-  if action == :go(@game.at) { return page.say("You're already there.") }
-
   before = @game
-  shift = route.perform(edit @game, action) catch e {
-    return page.say(match e {
-      Refusal(reason) => narration.refusal(reason)
-      NoRoute(_) => "You can't get there from here. Cellars are reached by a bare yard's stairs."
-    })
-  }
-
-  @turns.push(Turn { before, walls: @walls })
-  match shift {
-    some(:slide(slide)) => @walls.note_slide(slide, @game.dune)
-    some(:dig(dig)) => @walls.note_dig(dig, @game.dune)
-    none => {}
-  }
-
+  shift = @take_turn(action) catch reason { return page.say(narration.refusal(reason)) }
   if @game.has_left { return narration.tell_ending(edit page, @game) }
+  @show_turn(edit page, before, shift)
+}
 
-  chart.draw(
-    edit page,
-    @game,
-    @walls,
-    if shift is some(:slide(slide)) { :booming(slide) } else { :looking },
-  )
+// Plays the turn and remembers it, or else fails and changes nothing.
+fn Session.take_turn(edit self, action: Action) -> Shift? {
+  if action == :go(@game.at) { fail Refusal.already_there }
+
+  turn = Turn { before: @game, walls: @walls }
+  shift = route.perform(edit @game, action)
+  @turns.push(turn)
+  if shift is some(shifted) { @walls.note(shifted, @game.dune) }
+  shift
+}
+
+fn Session.show_turn(self, edit page: Page, before: Game, shift: Shift?) {
+  chart.draw(edit page, @game, @walls, chart.occasion_after(shift))
   narration.tell_supplies(edit page, @game)
-  match shift {
-    some(:slide(slide)) => {
-      narration.tell_slide(edit page, @game, @walls, slide)
-      if before.answer_to(slide) is some(thing) { narration.tell_tremor(edit page, @game, thing) }
-    }
-    some(:dig(dig)) => narration.tell_dig(edit page, @game, @walls, dig)
-    none => {}
+  if shift is some(shifted) {
+    narration.tell_shift(edit page, before, @game, @walls, shifted)
   }
 
-  narration.tell_finds(edit page, before, @game)
+  narration.tell_finds(edit page, route.finds_between(before, @game))
   narration.tell_surroundings(edit page, @game, @walls)
 }
 

@@ -1,5 +1,6 @@
 // How much of the real village you've seen. Burying a place again doesn't make you forget it.
 import ./dune { Dig, Dune, Slide }
+import ./game { Shift }
 import ./grid { Plot, plot_count }
 import ./village { Place }
 
@@ -17,6 +18,13 @@ pub fn Walls.new() -> Walls { Walls { seen: [:remembered; plot_count] } }
 
 pub fn Walls.at(self, plot: Plot) -> Glimpse { @seen[plot] }
 
+pub fn Walls.note(edit self, shift: Shift, after: Dune) {
+  match shift {
+    :slide(slide) => @note_slide(slide, after)
+    :dig(dig) => @note_dig(dig, after)
+  }
+}
+
 // A slide shows the walls where it started, and combs the roofs that it runs over.
 pub fn Walls.note_slide(edit self, slide: Slide, after: Dune) {
   for plot in 0..plot_count {
@@ -26,7 +34,7 @@ pub fn Walls.note_slide(edit self, slide: Slide, after: Dune) {
 }
 
 // A dig shows the walls where it starts, as a slide does. A haul from the vault shows nothing.
-pub fn Walls.note_dig(edit self, dig: Dig, after: Dune) {
+fn Walls.note_dig(edit self, dig: Dig, after: Dune) {
   if not dig.from.is_below { @show(dig.from.plot, :walls, after) }
 }
 

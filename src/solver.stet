@@ -189,17 +189,14 @@ table priority_of(thing: Thing, digging: Digging) -> Priority {
 }
 
 fn promise(game: Game, digging: Digging) -> Int {
-  game.water + Thing.all.sum(thing => {
-    priority = priority_of(thing, digging)
-    sand = sand_in_the_way(game, game.village.hiding_place(thing), priority)
-    priority.weight * worth(game.progress(thing), sand)
-  })
+  game.water + Thing.all.sum(thing => worth(game, thing, priority_of(thing, digging)))
 }
 
-fn worth(progress: Progress, sand: Int) -> Int {
-  match progress {
-    :wedged => -sand_worth * sand
-    :heard => heard_worth - sand_worth * sand
+fn worth(game: Game, thing: Thing, priority: Priority) -> Int {
+  spot = game.village.hiding_place(thing)
+  priority.weight * match game.progress(thing) {
+    :wedged => -sand_worth * sand_in_the_way(game, spot, priority)
+    :heard => heard_worth - sand_worth * sand_in_the_way(game, spot, priority)
     :found => found_worth
   }
 }
